@@ -1,0 +1,62 @@
+// Decimal numbers, kept as the digits that were stored. A packed field can hold more digits than a
+// machine integer, and nothing here does arithmetic, so nothing can be rounded.
+
+// A field whose picture has no S is `unsigned`.
+pub type Sign = unsigned | plus | minus
+
+// The last `places` of the digits come after the implied point.
+pub data Amount { sign: Sign, digits: Text, places: Size }
+  where places <= digits.size and digits.bytes.all(digit => digit.is_digit())
+
+// The digits before the point, without leading zeros, or "0".
+fn Amount.whole_part(self) -> Str {
+  spec stored = @digits.bytes[..@digits.size - @places]
+  claim value_of_digits(result.bytes, 10) == value_of_digits(stored, 10)
+  claim result.size > 0 and result.bytes.all(digit => digit.is_digit())
+
+  whole = @digits[..@digits.size - @places]
+  zeros = whole.skip(0, "0")
+  proof leading_zeros_add_nothing(whole.bytes, zeros)
+  if zeros == whole.size { "0" } else { whole[zeros..] }
+}
+
+proof fn leading_zeros_add_nothing(digits: [u8], zeros: Int) {
+  require 0 <= zeros <= digits.size, every at in 0..zeros { digits[at] == '0' }
+  claim value_of_digits(digits, 10) == value_of_digits(digits[zeros..], 10)
+
+  if digits.size > 0 {
+    leading_zeros_add_nothing(digits[..digits.size - 1], min(zeros, digits.size - 1))
+  }
+}
+
+pub fn Amount.text(self) -> Text {
+  // The text is the sign, the whole part, and then a point and every stored place.
+  spec start = if @sign is :unsigned { 0 } else { 1 }
+  spec point = start + @whole_part().size
+  claim (result[0] == '-') == (@sign is :minus), (result[0] == '+') == (@sign is :plus)
+  claim result.size == if @places == 0 { point } else { point + 1 + @places }
+  claim result.bytes[start..point] == @whole_part().bytes
+  claim if @places > 0 {
+    result[point] == '.' and result.bytes[point + 1..] == @digits.bytes[@digits.size - @places..]
+  }
+
+  mark = match @sign {
+    :unsigned => ""
+    :plus => "+"
+    :minus => "-"
+  }
+
+  whole = "{mark}{@whole_part()}"
+  if @places == 0 { whole } else { "{whole}.{@digits[@digits.size - @places..]}" }
+}
+
+// Returns none if the amount has decimal places, or doesn't fit.
+pub fn Amount.to_int(self) -> Int? { @text().to_int() }
+
+expect Amount { sign: :minus, digits: "0012340", places: 2 }.text() == "-123.40"
+expect Amount { sign: :plus, digits: "00005", places: 2 }.text() == "+0.05"
+expect Amount { sign: :unsigned, digits: "075", places: 3 }.text() == "0.075"
+expect Amount { sign: :unsigned, digits: "000", places: 0 }.text() == "0"
+expect Amount { sign: :minus, digits: "000", places: 2 }.text() == "-0.00"
+expect Amount { sign: :minus, digits: "007", places: 0 }.to_int() == -7
+expect Amount { sign: :plus, digits: "9".repeat(19), places: 0 }.to_int() is none
