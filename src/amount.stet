@@ -1,12 +1,21 @@
 // Decimal numbers, kept as the digits that were stored. A packed field can hold more digits than a
 // machine integer, and nothing here does arithmetic, so nothing can be rounded.
 
+// What a picture such as S9(5)V99 says: seven digits, two of them after the point, and a sign.
+pub data Numeric { digits: Size, places: Size = 0, is_signed: Bool = false }
+  where 1 <= digits and places <= digits
+
 // A field whose picture has no S is `unsigned`.
 pub type Sign = unsigned | plus | minus
 
 // The last `places` of the digits come after the implied point.
 pub data Amount { sign: Sign, digits: Text, places: Size }
   where places <= digits.size and digits.bytes.all(digit => digit.is_digit())
+
+pub fn Numeric.amount(self, take digits: Text, is_negative: Bool) -> Amount {
+  sign: Sign = if is_negative { :minus } else if @is_signed { :plus } else { :unsigned }
+  Amount { sign, digits, places: @places }
+}
 
 // The digits before the point, without leading zeros, or "0".
 fn Amount.whole_part(self) -> Str {

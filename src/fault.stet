@@ -1,0 +1,12 @@
+// What can be wrong with a record's bytes.
+
+pub table Reason    | message: Str {
+  bad_high_digit    | "the high half of this byte isn't a digit (0-9)"
+  bad_low_digit     | "the low half of this byte isn't a digit (0-9)"
+  extra_digit       | "the high half of this byte is padding, and must be 0"
+  bad_packed_sign   | "the low half of this byte isn't a sign (A-F)"
+  negative_unsigned | "a minus sign in an unsigned field"
+}
+
+// `at` is the position of the first bad byte in its field.
+pub data Fault { at: Size, reason: Reason }
