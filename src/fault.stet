@@ -1,6 +1,7 @@
 // What can be wrong with a record's bytes.
 
 pub table Reason    | message: Str {
+  not_text          | "the character table has no printable character for this byte"
   bad_high_digit    | "the high half of this byte isn't a digit (0-9)"
   bad_low_digit     | "the low half of this byte isn't a digit (0-9)"
   extra_digit       | "the high half of this byte is padding, and must be 0"
