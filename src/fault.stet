@@ -7,6 +7,9 @@ pub table Reason    | message: Str {
   extra_digit       | "the high half of this byte is padding, and must be 0"
   bad_packed_sign   | "the low half of this byte isn't a sign (A-F)"
   negative_unsigned | "a minus sign in an unsigned field"
+  not_digit         | "this byte isn't a digit"
+  not_signed_digit  | "this byte isn't a digit with a sign"
+  not_sign          | "this byte isn't + or -"
 }
 
 // `at` is the position of the first bad byte in its field.
