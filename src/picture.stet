@@ -1,0 +1,79 @@
+// The ways in which a field is stored, and the value that its bytes hold.
+import ./amount { Amount, Numeric }
+import ./charset { Charset }
+import ./fault { Fault }
+import ./packed
+import ./records { Length }
+import ./zoned { Zoned }
+
+// COBOL's limit, since the largest binary field has eight bytes.
+pub const max_binary_digits = 18
+
+pub type Picture = text(Length) | packed(Numeric) | zoned(Zoned) | binary(Numeric)
+
+pub type Value =
+  | text(Text)
+  | number(Amount)
+  // Programs fill a whole text field with 0x00 or 0xFF on purpose, so neither is damage.
+  | low_values
+  | high_values
+
+pub fn Picture.size(self) -> Length {
+  match self {
+    :text(length) => length
+    :packed(numeric) => packed.size(numeric)
+    :zoned(form) => form.size()
+    :binary(numeric) => if numeric.digits <= 4 { 2 } else if numeric.digits <= 9 { 4 } else { 8 }
+  }
+}
+
+// There are fewer bytes than the field needs if the file ends inside it.
+pub fn Picture.first_fault(self, bytes: [u8], chars: Charset) -> Fault? {
+  require bytes.size <= @size()
+
+  if bytes.size < @size() { return Fault { at: bytes.size, reason: :cut_off } }
+  match self {
+    :text(_) => if fill_value(bytes) is none { chars.first_fault(bytes) } else { none }
+    :packed(numeric) => packed.first_fault(bytes, numeric)
+    :zoned(form) => form.first_fault(bytes, chars)
+    :binary(_) => none
+  }
+}
+
+pub fn Picture.value(self, bytes: [u8], chars: Charset) -> Value? {
+  require bytes.size <= @size()
+
+  // A damaged field never has a value, and a sound one always has.
+  claim (result is none) == (@first_fault(bytes, chars) is not none)
+
+  if @first_fault(bytes, chars) is not none { return none }
+  match self {
+    :text(_) => fill_value(bytes) else Value.text(chars.decode(bytes))
+    :packed(numeric) => Value.number(packed.unpack(bytes, numeric))
+    :zoned(form) => Value.number(form.decode(bytes, chars))
+    :binary(numeric) => Value.number(binary_amount(bytes, numeric))
+  }
+}
+
+fn fill_value(bytes: [u8]) -> Value? {
+  if bytes.all(byte => byte == 0x00) { return :low_values }
+  if bytes.all(byte => byte == 0xff) { :high_values } else { none }
+}
+
+// Big-endian, in two's complement if it's signed. It may have more digits than its picture.
+fn binary_amount(bytes: [u8], numeric: Numeric) -> Amount {
+  var number: i128 = if numeric.is_signed and bytes[0] >= 0x80 { -1 } else { 0 }
+  for byte in bytes { number = number * 256 + byte }
+  magnitude = if number < 0 { -number } else { number }
+  numeric.amount("{magnitude}".pad_start(numeric.digits, '0'), number < 0)
+}
+
+// Text loses the spaces that pad it.
+pub fn Value.shown(self) -> Text {
+  match self {
+    :text(text) => "\"{text.trim_end()}\""
+    :number(number) => number.text()
+    :low_values => "LOW-VALUES"
+    :high_values => "HIGH-VALUES"
+  }
+}
