@@ -1,0 +1,130 @@
+// Splits a copybook into tokens, in either card format or free format.
+import ../mistake { Mistake }
+
+pub type Kind =
+  | word(Text)     // in capitals
+  | literal(Text)  // without its quotes
+  | period
+  | rule(List<Kind>)  // the words of a comment that starts with *@
+
+pub data Token { line: Size, kind: Kind }
+
+// On a card, columns 1 to 6 number the line, 7 marks a comment or a continuation, 8 to 72 hold the
+// code, and 73 to 80 name the deck.
+const indicator_column = 6
+const code_end = 72
+const card_width = 80
+
+data Line { number: Size, text: Text, is_rule: Bool = false }
+
+pub fn split(source: Str) -> List<Token> {
+  var tokens = List<Token>()
+  for line in code_lines(source.lines()) {
+    kinds = split_line(line)
+    if line.is_rule {
+      tokens.push(Token { line: line.number, kind: :rule(kinds) })
+    } else {
+      for kind in kinds { tokens.push(Token { line: line.number, kind }) }
+    }
+  }
+
+  tokens
+}
+
+// Whether a level number stands where a card has its sequence number or its indicator.
+fn is_free_format(line: Str) -> Bool {
+  word = line.words().first() else return false
+  indent = line.size - line.trim_start().size
+  indent <= indicator_column and word.size <= 2 and word.parse_digits(10) is not none
+}
+
+// Drops comments and the margins of cards, and joins a continuation to the line before it.
+fn code_lines(source: [Str]) -> List<Line> {
+  is_free = source.any(is_free_format)
+  var lines = List<Line>()
+  for index, whole in source {
+    number = index + 1
+    is_card = not is_free and not whole.trim_start().starts_with("*")
+    text = if is_card { columns(whole, indicator_column, whole.size) } else { copy whole }
+
+    // A rule is read to the end of its line, so that a long one can't lose a type.
+    if text.trim_start().strip_prefix("*@") is some(rule) {
+      lines.push(Line { number, text: rule, is_rule: true })
+    } else if text.trim_start().starts_with("*") or (is_card and text.starts_with("/")) {
+      continue
+    } else if is_card {
+      add_card(edit lines, number, whole)
+    } else {
+      lines.push(Line { number, text })
+    }
+  }
+
+  lines
+}
+
+fn add_card(edit lines: List<Line>, line: Size, card: Str) {
+  code = columns(card, indicator_column + 1, code_end)
+  if card.trim_end().char_count() > card_width and not code.contains("*>") {
+    fail Mistake { line, message: "this line is longer than a card, whose code ends at column 72" }
+  }
+
+  match columns(card, indicator_column, indicator_column + 1).trim() {
+    "" => if not code.is_blank() { lines.push(Line { number: line, text: code }) }
+    "-" if not lines.is_empty() => {
+      // A continued literal opens its quote again.
+      rest = code.trim_start()
+      lines[lines.size - 1].text.add(rest.strip_prefix("'") else rest.trim_prefix("\""))
+    }
+    else => fail Mistake { line, message: "expected a space, *, / or - in column 7" }
+  }
+}
+
+fn columns(line: Str, start: Size, end: Size) -> Text {
+  var text = ""
+  for column, char in line.char_list() {
+    if start <= column < end { text.push_char(char) }
+  }
+
+  text
+}
+
+const word_end = ascii_set_where(byte => byte <= ' ' or byte is '\'' | '"' | '=')
+
+fn split_line(line: Line) -> List<Kind> {
+  var kinds = List<Kind>(), rest: Str = line.text.trim()
+  while not rest.is_empty() and not rest.starts_with("*>") {
+    if rest[0] is '\'' | '"' {
+      (literal, after) = cut_literal(rest)
+        else fail Mistake { line: line.number, message: "a quote isn't closed" }
+      kinds.push(:literal(literal))
+      rest = after.trim_start()
+    } else {
+      end = max(rest.find_in(word_end) else rest.size, 1)
+      add_word(edit kinds, rest[..end])
+      rest = rest[end..].trim_start()
+    }
+  }
+
+  kinds
+}
+
+// Returns the literal that `text` starts with, and what follows it. Two quotes stand for one.
+fn cut_literal(text: Str) -> (Text, Str)? {
+  quote = text[..1]
+  var literal = "", rest = text[1..]
+  loop {
+    (piece, after) = rest.cut_text(quote)
+    literal.add(piece)
+    rest = try after
+    if not rest.starts_with(quote) { return (literal, rest) }
+    literal.add(quote)
+    rest = rest[1..]
+  }
+}
+
+// Punctuation counts only at the end of a word, since a picture such as 9,999.99 may hold it.
+fn add_word(edit kinds: List<Kind>, text: Str) {
+  word = text.trim_suffix(".").trim_suffix(",").trim_suffix(";").upper_ascii()
+  if word is not "" | "EJECT" | "SKIP1" | "SKIP2" | "SKIP3" { kinds.push(:word(word)) }
+  if text.ends_with(".") { kinds.push(:period) }
+}

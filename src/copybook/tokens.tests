@@ -1,0 +1,38 @@
+fn kinds(source: Str) -> List<Kind> { split(source).map(token => token.kind) }
+
+test "a card's margins and comments are dropped" {
+  cards =
+    "000100* 05 NOT-A-FIELD.\n000200/\n{"CHG7   01 rec.".pad_end(72)}POLICY01\n000400\n       EJECT"
+  expect split(cards) == [
+    Token { line: 3, kind: :word("01") },
+    Token { line: 3, kind: :word("REC") },
+    Token { line: 3, kind: :period },
+  ]
+}
+
+test "free format has no margins" {
+  expect kinds("* note\n01 {" ".repeat(90)}A. *> note") == [:word("01"), :word("A"), :period]
+}
+
+test "a period ends an entry only outside a picture or a literal" {
+  expect kinds("01 9,999.99, 'IT''S. '.")
+    == [:word("01"), :word("9,999.99"), :literal("IT'S. "), :period]
+}
+
+test "a literal can be continued on the next card" {
+  expect kinds("       'AB\n      -    'CD'") == [:literal("ABCD")]
+}
+
+test "a rule is one token, however long it is" {
+  rule = Kind.rule([:word("WHEN"), :word("KIND"), :word("="), :literal("a"), :literal("b")])
+  expect kinds("{each("", "      ", "000100")}*@when KIND='a',{" ".repeat(80)}'b'") == [rule]
+}
+
+test "what can't be split is refused at its line" {
+  long = "{"       05 A PIC 9".pad_end(76)}COMP-3."
+  expect split("\n{each("01 'A", "000100X01 A.", long)}") fails Mistake { line: 2, .. }
+}
+
+test "no text makes it panic" (source: Text) {
+  _ = split(source) catch _ {}
+}
