@@ -1,0 +1,158 @@
+// Reads a copybook's entries, each of which is a level number, a name and clauses up to a period.
+import ../mistake { Mistake }
+import ../records { Length }
+import ../zoned { SignPlace }
+import ./pictures { Usage }
+import ./tokens { Kind, Token }
+
+pub const filler = "FILLER"
+
+pub data Occurs { max: Length }
+
+pub data Entry {
+  line: Size,
+  level: Int,
+  name: Text = filler,
+  picture: Text? = none,
+  usage: Usage? = none,
+  sign: SignPlace? = none,
+  occurs: Occurs? = none,
+}
+
+type Clause = picture | usage(Usage) | sign | occurs | values | names | noise | unsupported
+
+// The clause that a word begins. Those that don't affect a record's bytes are skipped.
+table clause_of(word: Str) -> Clause? {
+  "PIC" or "PICTURE"                         => :picture
+  "DISPLAY"                                  => :usage(:display)
+  "COMP-3" or "COMPUTATIONAL-3" or "PACKED-DECIMAL" => :usage(:packed)
+  "COMP" or "COMP-4" or "COMP-5" or "BINARY" => :usage(:binary)
+  "COMPUTATIONAL" or "COMPUTATIONAL-4" or "COMPUTATIONAL-5" => :usage(:binary)
+  "LEADING" or "TRAILING"                    => :sign
+  "OCCURS"                                   => :occurs
+  "VALUE" or "VALUES"                        => :values
+  "INDEXED" or "ASCENDING" or "DESCENDING"   => :names
+  "USAGE" or "SIGN" or "IS" or "JUST" or "JUSTIFIED" or "RIGHT" => :noise
+  "BLANK" or "WHEN" or "ZERO" or "ZEROS" or "ZEROES" => :noise
+  "COMP-1" or "COMP-2" or "COMPUTATIONAL-1" or "COMPUTATIONAL-2" => :unsupported
+  "SYNC" or "SYNCHRONIZED" or "INDEX" or "POINTER" or "NATIONAL" => :unsupported
+  else                                       => none
+}
+
+pub fn parse(source: [Token]) -> List<Entry> {
+  var entries = List<Entry>(), sentence = List<Token>()
+  for token in source {
+    match token.kind {
+      :rule(_) => {}
+      :word(_) | :literal(_) => sentence.push(token)
+      :period if sentence.is_empty() => {}
+      :period => {
+        var words = Words { line: sentence[0].line, kinds: sentence.map(word => word.kind) }
+        if parse_entry(edit words) is some(entry) { entries.push(entry) }
+        sentence.clear()
+      }
+    }
+  }
+
+  if sentence.first() is some(token) {
+    fail Mistake { line: token.line, message: "this entry doesn't end with a period" }
+  }
+
+  entries
+}
+
+// Returns none for a condition or a second name, since neither has bytes of its own.
+fn parse_entry(edit words: Words) -> Entry? {
+  level = words.number("a level number")
+  if level is 66 | 88 {
+    // Without its period, it would swallow the next field and shift all the others.
+    if words.kinds.any(kind => kind is :word("PIC" | "PICTURE" | "OCCURS" | "REDEFINES")) {
+      fail words.mistake("this entry doesn't end with a period")
+    }
+
+    return none
+  }
+
+  if level is not 1..=49 {
+    fail words.mistake("level {level} can't be part of a record")
+  }
+
+  var entry = Entry { line: words.line, level }
+  if words.name() is some(name) { entry.name = name }
+  while not words.is_done() { parse_clause(edit words, edit entry) }
+  entry
+}
+
+fn parse_clause(edit words: Words, edit entry: Entry) {
+  word = words.word("a clause")
+  clause = clause_of(word) else fail words.mistake("expected a clause or a period before {word}")
+  match clause {
+    :picture if entry.picture is none => {
+      words.skip("IS")
+      entry.picture = words.word("a picture")
+    }
+    :usage(usage) if entry.usage is none => entry.usage = usage
+    :sign if entry.sign is none => {
+      entry.sign = SignPlace { is_leading: word == "LEADING", is_separate: words.eat("SEPARATE") }
+      words.skip("CHARACTER")
+    }
+    :occurs if entry.occurs is none => entry.occurs = parse_occurs(edit words)
+    :picture | :usage(_) | :sign | :occurs => {
+      fail words.mistake("{word} repeats or contradicts an earlier clause")
+    }
+    :values => {
+      for optional in ["IS", "ALL", "X"] { words.skip(optional) }
+      _ = words.next("a value")
+    }
+    :names => {
+      for optional in ["BY", "KEY", "IS"] { words.skip(optional) }
+      while words.name() is not none {}
+    }
+    :noise => {}
+    :unsupported => fail words.mistake("{word} isn't supported")
+  }
+}
+
+fn parse_occurs(edit words: Words) -> Occurs {
+  count = words.number("a count after OCCURS")
+  words.skip("TIMES")
+  Occurs { max: Length.of(count) else fail words.mistake("nothing can occur {count} times") }
+}
+
+// The words of one entry, and how many of them have been read.
+data Words { line: Size, kinds: List<Kind>, at: Size = 0 }
+
+fn Words.mistake(self, take message: Text) -> Mistake { Mistake { line: @line, message } }
+fn Words.is_done(self) -> Bool { @at == @kinds.size }
+
+fn Words.next(edit self, wanted: Str) -> Kind {
+  kind = @kinds.get(@at) else fail @mistake("expected {wanted}")
+  @at += 1
+  kind
+}
+
+fn Words.word(edit self, wanted: Str) -> Text {
+  :word(word) = @next(wanted) else fail @mistake("expected {wanted}")
+  word
+}
+
+fn Words.number(edit self, wanted: Str) -> Int {
+  word = @word(wanted)
+  word.parse_digits(10) else fail @mistake("expected {wanted}, but found {word}")
+}
+
+fn Words.eat(edit self, wanted: Str) -> Bool {
+  is_next = @kinds.get(@at) is some(:word(word)) and word == wanted
+  if is_next { @at += 1 }
+  is_next
+}
+
+fn Words.skip(edit self, optional: Str) { _ = @eat(optional) }
+
+// Takes the next word if it can be a name.
+fn Words.name(edit self) -> Text? {
+  :word(word) = try @kinds.get(@at) else return none
+  if clause_of(word) is not none or not word.bytes.any(byte => byte.is_letter()) { return none }
+  @at += 1
+  word
+}

@@ -1,0 +1,51 @@
+fn entries_of(source: Str) -> List<Entry> { parse(tokens.split(source)) }
+
+test "clauses come in any order, over several lines" {
+  expect entries_of("05 Rate usage is comp-3 occurs 4 times\n picture is s9v99.") == [
+    Entry {
+      line: 1,
+      level: 5,
+      name: "RATE",
+      picture: "S9V99",
+      usage: :packed,
+      occurs: Occurs { max: 4 },
+    },
+  ]
+}
+
+test "an entry with no name is filler" {
+  expect entries_of("05 PIC X.") == [Entry { line: 1, level: 5, picture: "X" }]
+}
+
+test "a SIGN clause gives the sign's place" {
+  expect entries_of("05 A PIC S9 SIGN IS LEADING SEPARATE CHARACTER.")[0].sign
+    == SignPlace { is_leading: true, is_separate: true }
+  expect entries_of("05 A PIC S9 TRAILING.")[0].sign == SignPlace {}
+}
+
+test "what doesn't affect the bytes is skipped" {
+  extra = each(
+    "VALUE IS ALL '*'",
+    "VALUE X'00'",
+    "VALUE -1.5",
+    "BLANK WHEN ZERO",
+    "ASCENDING KEY IS A INDEXED BY I J",
+  )
+  expect entries_of("05 A OCCURS 2 {extra} PIC X.\n88 IS-ON VALUE 'Y' 'Z'.\n66 B RENAMES A.")
+    == entries_of("05 A OCCURS 2 PIC X.")
+}
+
+test "an entry that might shift the fields is refused at its line" {
+  second = each(
+    "05 B PIC X",
+    "05 B PIC X\n05 C PIC X.",
+    "88 B VALUE 'Y'\n05 C PIC X.",
+    "05 B OCCURS 2 INDEXED BY I\n10 C PIC X.",
+    "05 B PIC 9 COMP SYNC.",
+    "05 COMP-2.",
+    "05 B PIC 9 COMP COMP-3.",
+    "05 B PIC X OCCURS 0.",
+    "77 B PIC X.",
+  )
+  expect entries_of("01 A.\n{second}") fails Mistake { line: 2, .. }
+}
