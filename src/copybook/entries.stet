@@ -17,9 +17,23 @@ pub data Entry {
   usage: Usage? = none,
   sign: SignPlace? = none,
   occurs: Occurs? = none,
+  redefines: Text? = none,
 }
 
-type Clause = picture | usage(Usage) | sign | occurs | values | names | noise | unsupported
+pub fn Entry.mistake(self, predicate: Str) -> Mistake {
+  Mistake { line: @line, message: "{@name} {predicate}" }
+}
+
+type Clause =
+  | picture
+  | usage(Usage)
+  | sign
+  | occurs
+  | redefines
+  | values
+  | names
+  | noise
+  | unsupported
 
 // The clause that a word begins. Those that don't affect a record's bytes are skipped.
 table clause_of(word: Str) -> Clause? {
@@ -30,6 +44,7 @@ table clause_of(word: Str) -> Clause? {
   "COMPUTATIONAL" or "COMPUTATIONAL-4" or "COMPUTATIONAL-5" => :usage(:binary)
   "LEADING" or "TRAILING"                    => :sign
   "OCCURS"                                   => :occurs
+  "REDEFINES"                                => :redefines
   "VALUE" or "VALUES"                        => :values
   "INDEXED" or "ASCENDING" or "DESCENDING"   => :names
   "USAGE" or "SIGN" or "IS" or "JUST" or "JUSTIFIED" or "RIGHT" => :noise
@@ -97,7 +112,8 @@ fn parse_clause(edit words: Words, edit entry: Entry) {
       words.skip("CHARACTER")
     }
     :occurs if entry.occurs is none => entry.occurs = parse_occurs(edit words)
-    :picture | :usage(_) | :sign | :occurs => {
+    :redefines if entry.redefines is none => entry.redefines = words.word("a name")
+    :picture | :usage(_) | :sign | :occurs | :redefines => {
       fail words.mistake("{word} repeats or contradicts an earlier clause")
     }
     :values => {
