@@ -1,0 +1,110 @@
+// Reads one record through its layout, as an outline with a row for each group and field.
+import ./charset { Charset }
+import ./fault { Fault }
+import ./layout { Field, Item, Repeat }
+import ./picture { Value }
+
+// A stretch of a record. If the record is short, it may run past the end.
+pub data Span { start: Size, size: Size }
+
+pub fn Span.end(self) -> Int { @start + @size }
+pub fn Span.has(self, offset: Int) -> Bool { @start <= offset < @end() }
+
+// As many of the span's bytes as the record has.
+pub fn Span.bytes_in(self, record: [u8]) -> [u8] {
+  record[min(@start, record.size)..].first_items(@size)
+}
+
+// A fault, with the name and the span of the field that has it.
+pub data Problem { field: Str, span: Span, fault: Fault }
+
+// The offset of the offending byte in its record.
+pub fn Problem.offset(self) -> Size { @span.start + @fault.at }
+
+pub type Content = field(read Field) | unread | group | repeat(read Repeat)
+
+pub data Row {
+  name: Str,
+  occurrence: Size?,  // from 1, for an element of a repeat
+  depth: Size,
+  span: Span,
+  content: Content = :group,
+  problem: Problem? = none,
+}
+
+pub fn Row.label(self) -> Text {
+  if @occurrence is some(number) { "{@name}({number})" } else { @name }
+}
+
+pub fn Row.value(self, record: [u8], chars: Charset) -> Value? {
+  :field(field) = @content else return none
+  field.picture.value(@span.bytes_in(record), chars)
+}
+
+// A damaged field doesn't stop the reading. The outline of a short record stops where its bytes do.
+pub fn of_record(root: Item, record: [u8], chars: Charset) -> List<Row> {
+  var reader = Reader { record, chars }
+  reader.add_item(root, 0, 0)
+  reader.rows
+}
+
+data Reader { record: [u8], chars: read Charset, rows: List<Row> = [] }
+
+fn Reader.add_item(edit self, item: Item, start: Size, depth: Size, occurrence: Size? = none) {
+  from item
+
+  if start > @record.size { return }
+  row = Row { name: item.name, occurrence, depth, span: Span { start, size: item.size } }
+  match item.shape {
+    :field(field) => {
+      found = field.picture.first_fault(row.span.bytes_in(@record), @chars)
+      @add_leaf(Row { ..row, content: :field(field) }, found)
+    }
+    :filler => @add_unread(row)
+    :group(items) => @add_group(row, items)
+    :repeat(repeat) => @add_repeat(row, repeat)
+  }
+}
+
+fn Reader.add_leaf(edit self, row: Row, found: Fault?) {
+  from row
+
+  problem = found.map(first => Problem { field: row.name, span: row.span, fault: first })
+  @rows.push(Row { ..row, problem })
+}
+
+// Bytes that nothing reads may hold anything, but they have to be there.
+fn Reader.add_unread(edit self, row: Row) {
+  from row
+
+  present = row.span.bytes_in(@record).size
+  found: Fault? = if present < row.span.size {
+    Fault { at: present, reason: :cut_off }
+  } else {
+    none
+  }
+
+  @add_leaf(Row { ..row, content: :unread }, found)
+}
+
+fn Reader.add_group(edit self, row: Row, items: [Item]) {
+  from row, items
+
+  @rows.push(row)
+  var start = row.span.start
+  for item in items {
+    @add_item(item, start, row.depth + 1)
+    start += item.size
+  }
+}
+
+fn Reader.add_repeat(edit self, row: Row, repeat: Repeat) {
+  from row, repeat
+
+  @rows.push(Row { ..row, content: :repeat(repeat) })
+  for index in 0..repeat.max {
+    start = row.span.start + index * repeat.element.size
+    if start > @record.size { return }
+    @add_item(repeat.element.value, start, row.depth + 1, index + 1)
+  }
+}
