@@ -10,3 +10,6 @@ pub type Shape = field(Field) | filler | group(List<Item>) | repeat(Repeat)
 pub data Field { picture: Picture, notation: Text }
 
 pub data Repeat { element: Box<Item>, max: Length }
+
+// A value of a type field. Text has no trailing spaces.
+pub type Code = text(Text) | number(Int)

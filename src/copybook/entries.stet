@@ -1,4 +1,5 @@
 // Reads a copybook's entries, each of which is a level number, a name and clauses up to a period.
+import ../layout { Code }
 import ../mistake { Mistake }
 import ../records { Length }
 import ../zoned { SignPlace }
@@ -6,8 +7,14 @@ import ./pictures { Usage }
 import ./tokens { Kind, Token }
 
 pub const filler = "FILLER"
+const misplaced_rule = "a rule belongs just above the overlay that it selects"
 
 pub data Occurs { max: Length }
+
+// `*@WHEN FIELD = 'A' 'B'` selects the overlay below it for those types. `*@ALWAYS` selects it for
+// every record.
+pub type Rule = always | when(Condition)
+pub data Condition { line: Size, field: Text, codes: List<Code> }
 
 pub data Entry {
   line: Size,
@@ -18,6 +25,7 @@ pub data Entry {
   sign: SignPlace? = none,
   occurs: Occurs? = none,
   redefines: Text? = none,
+  rules: List<Rule> = [],
 }
 
 pub fn Entry.mistake(self, predicate: Str) -> Mistake {
@@ -55,15 +63,23 @@ table clause_of(word: Str) -> Clause? {
 }
 
 pub fn parse(source: [Token]) -> List<Entry> {
-  var entries = List<Entry>(), sentence = List<Token>()
+  var entries = List<Entry>(), sentence = List<Token>(), rules = List<Rule>()
   for token in source {
     match token.kind {
-      :rule(_) => {}
+      :rule(kinds) => {
+        var words = Words { line: token.line, kinds }
+        if not sentence.is_empty() { fail words.mistake(misplaced_rule) }
+        rules.push(parse_rule(edit words))
+      }
       :word(_) | :literal(_) => sentence.push(token)
       :period if sentence.is_empty() => {}
       :period => {
         var words = Words { line: sentence[0].line, kinds: sentence.map(word => word.kind) }
-        if parse_entry(edit words) is some(entry) { entries.push(entry) }
+        if parse_entry(edit words) is some(entry) {
+          entries.push(Entry { ..entry, rules: replace(edit rules, []) })
+        }
+
+        if not rules.is_empty() { fail words.mistake(misplaced_rule) }
         sentence.clear()
       }
     }
@@ -73,7 +89,34 @@ pub fn parse(source: [Token]) -> List<Entry> {
     fail Mistake { line: token.line, message: "this entry doesn't end with a period" }
   }
 
+  if not rules.is_empty() {
+    fail Mistake { line: source[source.size - 1].line, message: misplaced_rule }
+  }
+
   entries
+}
+
+fn parse_rule(edit words: Words) -> Rule {
+  if words.kinds is [:word("ALWAYS")] { return :always }
+  if not words.eat("WHEN") {
+    fail words.mistake("expected *@WHEN FIELD = VALUE, or *@ALWAYS")
+  }
+
+  field = words.word("the name of a type field")
+  if not words.eat("=") { fail words.mistake("expected = after {field}") }
+
+  var codes: List<Code> = [parse_code(edit words)]
+  while not words.is_done() { codes.push(parse_code(edit words)) }
+  :when(Condition { line: words.line, field, codes })
+}
+
+fn parse_code(edit words: Words) -> Code {
+  wanted = "a type, in quotes or as a whole number"
+  match words.next(wanted) {
+    :literal(text) => :text(text.trim_end())
+    :word(word) if word.to_int() is some(number) => :number(number)
+    else => fail words.mistake("expected {wanted}")
+  }
 }
 
 // Returns none for a condition or a second name, since neither has bytes of its own.

@@ -49,3 +49,20 @@ test "an entry that might shift the fields is refused at its line" {
   )
   expect entries_of("01 A.\n{second}") fails Mistake { line: 2, .. }
 }
+
+test "rules belong to the entry below them" {
+  found = entries_of("01 A.\n*@WHEN K = 'X ', 07\n*@ALWAYS\n05 B.\n05 C.")
+  condition = Condition { line: 2, field: "K", codes: [:text("X"), :number(7)] }
+  expect found[1].rules == [:when(condition), :always]
+  expect found[0].rules.is_empty() and found[2].rules.is_empty()
+}
+
+test "a rule that's malformed or misplaced is refused, and never ignored" {
+  rule = each("*@WEHN K = 1", "*@WHEN K 1", "*@WHEN K =", "*@WHEN K = X", "*@ALWAYS 1")
+  expect entries_of("01 A.\n{rule}\n05 B.") fails Mistake { line: 2, .. }
+  misplaced = each("01 A.\n*@ALWAYS", "01 A\n*@ALWAYS\n. 05 B.", "01 A.\n*@ALWAYS\n88 B. 05 C.")
+  expect entries_of(misplaced) fails Mistake {
+    message: "a rule belongs just above the overlay that it selects",
+    ..,
+  }
+}
