@@ -10,6 +10,7 @@ pub table Reason    | message: Str {
   not_digit         | "this byte isn't a digit"
   not_signed_digit  | "this byte isn't a digit with a sign"
   not_sign          | "this byte isn't + or -"
+  unknown_type      | "unknown type, which selects no overlay"
   cut_off           | "the file ends here, before the record does"
 }
 

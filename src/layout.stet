@@ -1,10 +1,10 @@
 // The shape of a record. Items follow each other without gaps, so their sizes give their offsets.
-import ./picture { Picture }
+import ./picture { Picture, Value }
 import ./records { Length }
 
 pub data Item { name: Text, size: Length, shape: Shape }
 
-pub type Shape = field(Field) | filler | group(List<Item>) | repeat(Repeat)
+pub type Shape = field(Field) | filler | group(List<Item>) | repeat(Repeat) | choice(Choice)
 
 // `notation` is the picture as a COBOL programmer would write it.
 pub data Field { picture: Picture, notation: Text }
@@ -13,3 +13,38 @@ pub data Repeat { element: Box<Item>, max: Length }
 
 // A value of a type field. Text has no trailing spaces.
 pub type Code = text(Text) | number(Int)
+
+fn Code.matches(self, value: Value) -> Bool {
+  match self {
+    :text(code) => value is :text(text) and text.trim_end() == code
+    :number(code) => value is :number(amount) and amount.to_int() == code
+  }
+}
+
+// Where to find a field that controls how other bytes are read. It's inside `repeats` repeated
+// groups, and `offset` counts from the innermost one's occurrence, or else from the record's start.
+pub data Reference { name: Text, picture: Picture, repeats: Size, offset: Size }
+
+// Alternative readings of the same bytes.
+pub data Choice { type_field: Reference, overlays: List<Overlay> }
+pub data Overlay { codes: List<Code>, item: Item }
+
+// `type_value` is none if the type field is damaged.
+pub fn Choice.select(self, type_value: Value?) -> Size? {
+  // An overlay is never used for a type that it doesn't list.
+  claim if result is some(index) {
+    index < @overlays.size
+      and type_value is some(value)
+      and any code in @overlays[index].codes { code.matches(value) }
+  }
+
+  // A type that's listed is never called unknown.
+  claim if result is none and type_value is some(value) {
+    every overlay in @overlays {
+      every code in overlay.codes { not code.matches(value) }
+    }
+  }
+
+  value = try type_value
+  @overlays.find_where(overlay => overlay.codes.any(code => code.matches(value)))
+}

@@ -1,7 +1,7 @@
 // Reads one record through its layout, as an outline with a row for each group and field.
 import ./charset { Charset }
-import ./fault { Fault }
-import ./layout { Field, Item, Repeat }
+import ./fault { Fault, Reason }
+import ./layout { Choice, Field, Item, Reference, Repeat }
 import ./picture { Value }
 
 // A stretch of a record. If the record is short, it may run past the end.
@@ -21,7 +21,12 @@ pub data Problem { field: Str, span: Span, fault: Fault }
 // The offset of the offending byte in its record.
 pub fn Problem.offset(self) -> Size { @span.start + @fault.at }
 
-pub type Content = field(read Field) | unread | group | repeat(read Repeat)
+pub type Content =
+  | field(read Field)
+  | unread
+  | group
+  | repeat(read Repeat)
+  | choice(type_field: read Reference, type_span: Span)
 
 pub data Row {
   name: Str,
@@ -48,7 +53,13 @@ pub fn of_record(root: Item, record: [u8], chars: Charset) -> List<Row> {
   reader.rows
 }
 
-data Reader { record: [u8], chars: read Charset, rows: List<Row> = [] }
+data Reader {
+  record: [u8],
+  chars: read Charset,
+  rows: List<Row> = [],
+  // Where the record starts, and then each occurrence that's being read, from the outside in.
+  origins: List<Size> = [0],
+}
 
 fn Reader.add_item(edit self, item: Item, start: Size, depth: Size, occurrence: Size? = none) {
   from item
@@ -63,6 +74,7 @@ fn Reader.add_item(edit self, item: Item, start: Size, depth: Size, occurrence: 
     :filler => @add_unread(row)
     :group(items) => @add_group(row, items)
     :repeat(repeat) => @add_repeat(row, repeat)
+    :choice(choice) => @add_choice(row, choice)
   }
 }
 
@@ -105,6 +117,48 @@ fn Reader.add_repeat(edit self, row: Row, repeat: Repeat) {
   for index in 0..repeat.max {
     start = row.span.start + index * repeat.element.size
     if start > @record.size { return }
+    @origins.push(start)
     @add_item(repeat.element.value, start, row.depth + 1, index + 1)
+    _ = @origins.pop()
   }
+}
+
+fn Reader.add_choice(edit self, row: Row, choice: Choice) {
+  from row, choice
+
+  heading = Row { ..row, content: :choice(choice.type_field, @span_of(choice.type_field)) }
+  index = choice.select(@value_of(choice.type_field)) else {
+    @rows.push(Row { ..heading, problem: @blame(choice.type_field, :unknown_type) })
+    return
+  }
+
+  @rows.push(heading)
+  overlay = choice.overlays[index].item
+  @add_item(overlay, row.span.start, row.depth + 1)
+  @add_unused(row, overlay.size)
+}
+
+// Adds what's left of `parent` after its first `used` bytes.
+fn Reader.add_unused(edit self, parent: Row, used: Size) {
+  span = Span { start: parent.span.start + used, size: parent.span.size - used }
+  if span.size == 0 or span.start > @record.size { return }
+  @add_unread(Row { name: "(unused)", occurrence: none, depth: parent.depth + 1, span })
+}
+
+fn Reader.span_of(self, field: Reference) -> Span {
+  Span { start: @origins[field.repeats] + field.offset, size: field.picture.size() }
+}
+
+fn Reader.value_of(self, field: Reference) -> Value? {
+  field.picture.value(@span_of(field).bytes_in(@record), @chars)
+}
+
+// The problem with a controlling field. It's `reason`, unless the field has no value at all.
+fn Reader.blame(self, field: Reference, reason: Reason) -> Problem {
+  from field
+
+  whole = @span_of(field)
+  span = Span { ..whole, start: min(whole.start, @record.size) }  // The file may end before it.
+  found = field.picture.first_fault(span.bytes_in(@record), @chars) else Fault { at: 0, reason }
+  Problem { field: field.name, span, fault: found }
 }

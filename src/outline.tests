@@ -45,3 +45,48 @@ test "a short record has one problem, where it ends" {
   expect lines(source, "c1c1") == ["R@0", ` A@0 "AA"`, " FILLER@2 cut_off@2"]
   expect lines(source, "c1c1 0000 c2")[4..] == [`  B(1)@4 "B"`, "  B(2)@5 cut_off@5"]
 }
+
+const two_kinds = """
+  01 R. 05 K PIC X. 05 BODY PIC XX.
+  *@WHEN K = 'A' 'B'
+  05 WORDS REDEFINES BODY PIC XX.
+  *@WHEN K = 'C'
+  05 SUM REDEFINES BODY PIC S9 COMP-3.
+  05 Z PIC 9.
+  """
+
+test "the same bytes are read as their type says" {
+  expect lines(two_kinds, "{each("c1", "c2")} 5dc1 f9")[2..]
+    == [" BODY@1", `  WORDS@1 ")A"`, " Z@3 9"]
+  expect lines(two_kinds, "c3 5dc1 f9")[2..] == [" BODY@1", "  SUM@1 -5", "  (unused)@2", " Z@3 9"]
+}
+
+test "an unknown type is flagged at the type field, and no overlay is tried" {
+  expect lines(two_kinds, "{each("c4", "81", "40", "00")} 5dc1 f9")[2..]
+    == [" BODY@1 unknown_type@0", " Z@3 9"]
+  expect lines(two_kinds, "07 5dc1 f9")[1..] == [" K@0 not_text@0", " BODY@1 not_text@0", " Z@3 9"]
+}
+
+test "each occurrence has its own type, which may come after the overlay" {
+  source = "05 P PIC X. 05 G OCCURS 2.\n*@WHEN K = 1\n10 A PIC X.\n*@WHEN K = 2\n10 B REDEFINES A PIC 9. 10 K PIC 9 COMP-3."
+  found = lines(source, "c1 f7 2f f8 1f")
+  expect found.has("    B@1 7") and found.has(`    A@3 "8"`)
+  expect lines(source, "c1 f7 2f f8 3f").has("   (overlay)@3 unknown_type@4")
+  expect lines(source, "c1 f7 2f").last() == "   (overlay)@3 cut_off@3"
+}
+
+test "a type field outside a repeat selects for every occurrence" {
+  source = "05 K PIC 9. 05 G OCCURS 2. 10 A PIC X.\n*@WHEN K = 2\n10 B REDEFINES A PIC 9."
+  expect lines(source, "f2 f7 f8").last() == "    B@2 8"
+}
+
+test "each kind of record can have its own 01" {
+  source = "*@WHEN H = 'H'\n01 HEAD. 05 H PIC X.\n*@WHEN D = 'D'\n01 LINE. 05 D PIC X. 05 N PIC 9."
+  expect lines(source, "c4 f1") == ["(overlay)@0", " LINE@0", `  D@0 "D"`, "  N@1 1"]
+  expect lines(source, "e9 f1") == ["(overlay)@0 unknown_type@0"]
+}
+
+test "an overlay can be the one that's always used" {
+  source = "05 A PIC XX.\n*@ALWAYS\n05 B REDEFINES A PIC 9."
+  expect lines(source, "f1 00") == ["A@0", " B@0 1", " (unused)@1"]
+}

@@ -27,6 +27,14 @@ pub fn Picture.size(self) -> Length {
   }
 }
 
+pub fn Picture.is_whole_number(self) -> Bool {
+  match self {
+    :text(_) => false
+    :packed(numeric) | :binary(numeric) => numeric.places == 0
+    :zoned(form) => form.numeric.places == 0
+  }
+}
+
 // There are fewer bytes than the field needs if the file ends inside it.
 pub fn Picture.first_fault(self, bytes: [u8], chars: Charset) -> Fault? {
   require bytes.size <= @size()

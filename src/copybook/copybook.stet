@@ -1,31 +1,76 @@
 // Turns a COBOL copybook into a layout.
-import ../layout { Item, Repeat, Shape }
+import ../layout { Choice, Item, Overlay, Reference, Repeat, Shape }
 import ./entries
 import ./nesting { Area, Node }
+import ./references { Place }
+import ./rules
 import ./tokens
 
 pub fn parse(source: Str) -> Item {
-  root = element(nesting.nest(entries.parse(tokens.split(source))))
+  node = nesting.nest(entries.parse(tokens.split(source)))
+  root = element(node, Place {}, references.fixed_fields(node, Place {}))
   if root.shape is :group([only]) { only } else { root }
 }
 
-fn area_item(area: Area) -> Item {
-  if area.nodes.get(1) is some(second) { fail second.entry.mistake("has no rule that selects it") }
-  node_item(area.nodes[0])
+// Here and below, `visible` has the fields that are sure to be there when this part is read.
+fn area_item(area: Area, place: Place, visible: List<Reference>) -> Item {
+  if area.only_node() is some(node) { return node_item(node, place, visible) }
+
+  // The area takes the name of its first entry, unless that's one of the readings.
+  base = area.nodes[0].entry
+  name = if base.rules.is_empty() { base.name } else { "(overlay)" }
+  shape: Shape = if rules.always_used(area) is some(node) {
+    :group(padded(overlay_item(node, place, visible), area.size))
+  } else {
+    :choice(choice_of(area, place, visible))
+  }
+
+  Item { name, size: area.size, shape }
 }
 
-fn node_item(node: Node) -> Item {
-  occurs = node.entry.occurs else return element(node)
-  repeat = Repeat { element: Box.of(element(node)), max: occurs.max }
+fn padded(item: Item, size: Size) -> List<Item> {
+  if item.size == size { return [item] }
+  [item, Item { name: "(unused)", size: size - item.size, shape: :filler }]
+}
+
+fn choice_of(area: Area, place: Place, visible: List<Reference>) -> Choice {
+  // The type field may be inside the overlays, as when each kind of record has its own 01.
+  inside = area.nodes.flat_map(node => references.unrepeated_fields(node, place))
+  type_field = rules.type_field(area, visible + inside)
+  overlays = area.nodes.filter(node => not node.entry.rules.is_empty()).map(node => {
+    codes = rules.conditions(node).flat_map(condition => condition.codes)
+    Overlay { codes, item: overlay_item(node, place, visible) }
+  })
+
+  Choice { type_field, overlays }
+}
+
+fn overlay_item(node: Node, place: Place, visible: List<Reference>) -> Item {
+  node_item(node, place, visible + references.unrepeated_fields(node, place))
+}
+
+fn node_item(node: Node, place: Place, visible: List<Reference>) -> Item {
+  occurs = node.entry.occurs else return element(node, place, visible)
+  inner = Place { repeats: place.repeats + 1 }
+  item = element(node, inner, visible + references.fixed_fields(node, inner))
+  repeat = Repeat { element: Box.of(item), max: occurs.max }
   Item { name: node.entry.name, size: node.size * occurs.max, shape: :repeat(repeat) }
 }
 
 // One occurrence of a node.
-fn element(node: Node) -> Item {
+fn element(node: Node, place: Place, visible: List<Reference>) -> Item {
   shape: Shape = match node.body {
     :field(_) if node.entry.name == entries.filler => :filler
     :field(field) => :field(field)
-    :group(areas) => :group(areas.map(area_item))
+    :group(areas) => {
+      var items = List<Item>(), next = place
+      for area in areas {
+        items.push(area_item(area, next, visible))
+        next.offset += area.size
+      }
+
+      :group(items)
+    }
   }
 
   Item { name: node.entry.name, size: node.size, shape }

@@ -13,6 +13,11 @@ pub type Body = field(Field) | group(List<Area>)
 // A stretch of the record, with the entry that defines it and then any that redefine it.
 pub data Area { nodes: List<Node>, size: Length }
 
+// Returns none if the area has overlays to choose from.
+pub fn Area.only_node(self) -> read Node? {
+  if @nodes is [node] and node.entry.rules.is_empty() { node } else { none }
+}
+
 // A group's USAGE and SIGN apply to each field in it that doesn't have its own.
 data Defaults { usage: Usage = :display, sign: SignPlace = SignPlace {} }
 

@@ -1,0 +1,34 @@
+fn refusal(source: Str) -> Text {
+  _ = parse(source) catch e { return "{e.line}: {e.message}" }
+  "accepted"
+}
+
+// The two rules are on lines 2 and 4.
+fn with_rules(first: Str, second: Str) -> Text {
+  fields = "05 K PIC X. 05 N PIC 9. 05 T OCCURS 2. 10 INNER PIC X. 05 TWIN PIC X. 05 TWIN PIC X."
+  refusal("{fields}\n{first}\n05 A PIC X.\n{second}\n05 B REDEFINES A PIC 9.")
+}
+
+test "overlays that nothing selects are refused" {
+  expect with_rules("", "").starts_with("5: B is an overlay, so it needs *@WHEN")
+  expect refusal("01 A PIC X.\n01 B PIC X.").starts_with("2: B is an overlay")
+}
+
+test "rules that could select two overlays are refused" {
+  first = "*@WHEN K = 'A'"
+  expect with_rules(first, "*@WHEN K = 'B'") == "accepted"
+  expect with_rules(first, "*@WHEN K = 'A '") == "4: 'A' already selects an overlay"
+  expect with_rules(first, "*@WHEN N = 1") == "4: these overlays are already selected by K"
+  expect with_rules(first, "*@ALWAYS").starts_with("5: B is marked *@ALWAYS")
+}
+
+test "a rule has to name just one field" {
+  expect with_rules("*@WHEN TWIN = 'A'", "") == "2: more than one field is named TWIN"
+  name = each("NOTHING", "INNER", "T")
+  expect with_rules("*@WHEN {name} = 'A'", "").starts_with("2: {name} isn't a field")
+}
+
+test "a type has to suit its field" {
+  (field, code) = each(("K", "'AB'"), ("K", "1"), ("N", "'1'"))
+  expect with_rules("*@WHEN {field} = {code}", "") == "2: {field} can never be {code}"
+}
