@@ -11,6 +11,7 @@ pub table Reason    | message: Str {
   not_signed_digit  | "this byte isn't a digit with a sign"
   not_sign          | "this byte isn't + or -"
   unknown_type      | "unknown type, which selects no overlay"
+  bad_count         | "the count is outside the range that the layout allows"
   cut_off           | "the file ends here, before the record does"
 }
 

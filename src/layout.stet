@@ -9,7 +9,15 @@ pub type Shape = field(Field) | filler | group(List<Item>) | repeat(Repeat) | ch
 // `notation` is the picture as a COBOL programmer would write it.
 pub data Field { picture: Picture, notation: Text }
 
-pub data Repeat { element: Box<Item>, max: Length }
+// There's always room for `max` elements. A counter, if there is one, says how many are in use.
+pub data Repeat { element: Box<Item>, min: Size, max: Length, counter: Reference? }
+
+// Returns none if the counter is damaged or out of range.
+pub fn Repeat.count_for(self, counter_value: Value?) -> Size? {
+  :number(amount) = try counter_value else return none
+  count = try amount.to_int()
+  if @min <= count <= @max { count } else { none }
+}
 
 // A value of a type field. Text has no trailing spaces.
 pub type Code = text(Text) | number(Int)

@@ -113,14 +113,25 @@ fn Reader.add_group(edit self, row: Row, items: [Item]) {
 fn Reader.add_repeat(edit self, row: Row, repeat: Repeat) {
   from row, repeat
 
-  @rows.push(Row { ..row, content: :repeat(repeat) })
-  for index in 0..repeat.max {
+  heading = Row { ..row, content: :repeat(repeat) }
+  var count: Size = repeat.max
+  if repeat.counter is some(counter) {
+    count = repeat.count_for(@value_of(counter)) else {
+      @rows.push(Row { ..heading, problem: @blame(counter, :bad_count) })
+      return
+    }
+  }
+
+  @rows.push(heading)
+  for index in 0..count {
     start = row.span.start + index * repeat.element.size
     if start > @record.size { return }
     @origins.push(start)
     @add_item(repeat.element.value, start, row.depth + 1, index + 1)
     _ = @origins.pop()
   }
+
+  @add_unused(row, count * repeat.element.size)
 }
 
 fn Reader.add_choice(edit self, row: Row, choice: Choice) {

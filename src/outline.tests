@@ -90,3 +90,16 @@ test "an overlay can be the one that's always used" {
   source = "05 A PIC XX.\n*@ALWAYS\n05 B REDEFINES A PIC 9."
   expect lines(source, "f1 00") == ["A@0", " B@0 1", " (unused)@1"]
 }
+
+const counted = "05 N PIC S9. 05 A PIC 9 OCCURS 1 TO 3 TIMES DEPENDING ON N."
+
+test "only the occurrences in use are read" {
+  expect lines(counted, "f2 f7f840")[2..] == [" A@1", "  A(1)@1 7", "  A(2)@2 8", "  (unused)@3"]
+  expect lines(counted, "f1 f74040").last() == "  (unused)@2"
+  expect lines(counted, "f3 f7f840").last() == "  A(3)@3 not_digit@3"
+}
+
+test "a bad count is flagged, and no occurrence is read" {
+  expect lines(counted, "{each("f0", "f4", "d1")} f7f8f9")[2..] == [" A@1 bad_count@0"]
+  expect lines(counted, "40 f7f8f9")[2..] == [" A@1 not_signed_digit@0"]
+}

@@ -53,14 +53,19 @@ fn node_item(node: Node, place: Place, visible: List<Reference>) -> Item {
   occurs = node.entry.occurs else return element(node, place, visible)
   inner = Place { repeats: place.repeats + 1 }
   item = element(node, inner, visible + references.fixed_fields(node, inner))
-  repeat = Repeat { element: Box.of(item), max: occurs.max }
+  counter = occurs.depending_on.map(name => references.find(visible, name, node.entry.line))
+  if counter is some(field) and not field.picture.is_whole_number() {
+    fail node.entry.mistake("depends on {field.name}, which isn't a whole number")
+  }
+
+  repeat = Repeat { element: Box.of(item), min: occurs.min, max: occurs.max, counter }
   Item { name: node.entry.name, size: node.size * occurs.max, shape: :repeat(repeat) }
 }
 
 // One occurrence of a node.
 fn element(node: Node, place: Place, visible: List<Reference>) -> Item {
   shape: Shape = match node.body {
-    :field(_) if node.entry.name == entries.filler => :filler
+    :field(_) if node.is_filler() => :filler
     :field(field) => :field(field)
     :group(areas) => {
       var items = List<Item>(), next = place

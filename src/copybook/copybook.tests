@@ -32,3 +32,11 @@ test "a type has to suit its field" {
   (field, code) = each(("K", "'AB'"), ("K", "1"), ("N", "'1'"))
   expect with_rules("*@WHEN {field} = {code}", "") == "2: {field} can never be {code}"
 }
+
+test "nothing that's read may move with a varying repeat" {
+  varying = "10 A PIC X OCCURS 0 TO 3 DEPENDING ON N."
+  expect refusal("05 N PIC 9. 05 G. {varying} 05 FILLER PIC X.") == "accepted"
+  expect refusal("05 N PIC 9. 05 G. {varying}\n05 Z PIC X.").starts_with("2: Z follows a DEPENDING")
+  expect refusal("05 N PIC 9. 05 G OCCURS 2. {varying}").starts_with("1: G repeats")
+  expect refusal("05 N PIC X. 05 G. {varying}") == "1: A depends on N, which isn't a whole number"
+}

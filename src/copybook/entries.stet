@@ -9,7 +9,7 @@ import ./tokens { Kind, Token }
 pub const filler = "FILLER"
 const misplaced_rule = "a rule belongs just above the overlay that it selects"
 
-pub data Occurs { max: Length }
+pub data Occurs { min: Size = 0, max: Length, depending_on: Text? = none }
 
 // `*@WHEN FIELD = 'A' 'B'` selects the overlay below it for those types. `*@ALWAYS` selects it for
 // every record.
@@ -173,9 +173,22 @@ fn parse_clause(edit words: Words, edit entry: Entry) {
 }
 
 fn parse_occurs(edit words: Words) -> Occurs {
-  count = words.number("a count after OCCURS")
+  first = words.number("a count after OCCURS")
+  is_range = words.eat("TO")
+  (low, high) = if is_range { (first, words.number("a count after TO")) } else { (0, first) }
+  most = Length.of(high) else fail words.mistake("nothing can occur {high} times")
+  if low > high {
+    fail words.mistake("nothing can occur {low} to {high} times")
+  }
+
   words.skip("TIMES")
-  Occurs { max: Length.of(count) else fail words.mistake("nothing can occur {count} times") }
+  if words.eat("DEPENDING") {
+    words.skip("ON")
+    return Occurs { min: low, max: most, depending_on: words.word("a name") }
+  }
+
+  if is_range { fail words.mistake("expected DEPENDING ON") }
+  Occurs { max: most }
 }
 
 // The words of one entry, and how many of them have been read.

@@ -39,10 +39,33 @@ fn node_of(entry: Entry, below: [Entry], outer: Defaults) -> Node {
 
   if below.is_empty() { fail entry.mistake("has neither a picture nor fields") }
   areas = areas_of(below, defaults)
+  check_nothing_moves(entry, areas)
   var size: Size = 0
   for area in areas { size = checked_length(entry, size + area.size) }
   Node { entry, size, body: :group(areas) }
 }
+
+// Compilers differ on whether what follows a varying repeat moves with it, so that's refused.
+fn check_nothing_moves(entry: Entry, areas: [Area]) {
+  varying = areas.find_where(area => area.varies()) else return
+  if entry.occurs is not none {
+    fail entry.mistake("repeats, so it can't hold a DEPENDING ON")
+  }
+
+  for area in areas[varying + 1..] {
+    if area.only_node() is some(node) and node.is_filler() { continue }
+    fail area.nodes[0].entry.mistake("follows a DEPENDING ON, so its offset isn't certain")
+  }
+}
+
+// An area with overlays keeps its size, whatever they hold.
+fn Area.varies(self) -> Bool {
+  node = @only_node() else return false
+  node.entry.occurs?.depending_on is not none
+    or (node.body is :group(areas) and areas.any(area => area.varies()))
+}
+
+pub fn Node.is_filler(self) -> Bool { @body is :field(_) and @entry.name == entries.filler }
 
 fn areas_of(all: [Entry], defaults: Defaults) -> List<Area> {
   var areas = List<Area>(), rest = all
