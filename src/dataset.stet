@@ -45,3 +45,8 @@ fn Dataset.find_invalid(self) -> List<Size> {
 
   invalid
 }
+
+// How many invalid records come before this record.
+pub fn Dataset.invalid_before(self, index: Int) -> Size {
+  @invalid.partition_point(other => other < index)
+}

@@ -1,32 +1,69 @@
-// recview DATA
+// recview LAYOUT DATA [--table FILE]
 //
 // Browses a file of fixed-length mainframe records on the terminal.
 import cli
 import io
 import screen_io { ScreenIo }
+import system
 import terminal
 import extra/term_ui as ui
 import ./app { App }
-import ./records { Length, Records }
-import ./view
+import ./charset
+import ./copybook/copybook
+import ./dataset { Dataset }
+import ./mistake { Mistake }
+import ./view/view
 
-// Browses the fixed-length records in DATA.
+// Browses the fixed-length records in DATA through LAYOUT, which is a COBOL copybook.
 data Options {
+  layout: cli.File,
   records: cli.File,
-  length: Length = 80,  // the bytes in a record
+  chars: cli.File?,  // the character table, if it isn't EBCDIC code page 037
 }
 
-Options is cli.Cli { records as "DATA" }
+Options is cli.Cli {
+  layout as "LAYOUT", records as "DATA", chars as "-t --table FILE"
+}
 
 // How long the program has to finish after a signal such as SIGTERM.
 const time_to_stop = 5s
 
+type Refused { message: LogLine }
+
+fn parse_file<T: Owned>(file: cli.File, parse: fn(Str) -> T fails Mistake) -> T {
+  // A file that came from another system may have a byte-order mark, comments that aren't UTF-8, or
+  // a Ctrl-Z at its end.
+  source = io.read(file.path()).utf8_lossy()
+  parse(source.trim_prefix("\u{feff}").trim_end().trim_suffix("\x1a")) catch e {
+    fail Refused { message: system.unquoted_line("{file.text()}:{e.line}: {e.message}") }
+  }
+}
+
+fn load(options: Options) -> Dataset {
+  root = parse_file(options.layout, copybook.parse)
+  chars = if options.chars is some(file) {
+    parse_file(file, charset.parse)
+  } else {
+    charset.cp037()
+  }
+
+  Dataset.new(io.read(options.records.path()), root, chars)
+}
+
+fn title_of(options: Options) -> Text {
+  "{short_name(options.records)} · {options.chars.map(short_name) else "cp037"}"
+}
+
+fn short_name(file: cli.File) -> Text { file.text().cut_last('/').1 else file.text() }
+
 // Takes over the terminal, runs the view until it ends, and then puts the terminal back.
-fn run_on_screen(file: Records) -> ui.Ending {
-  var app = App {}
+fn run_on_screen(file: Dataset, title: Str) -> ui.Ending {
+  // The mouse is left to the terminal, so that an offset can be selected and copied.
+  options = ui.Options { uses_mouse: false, uses_alt: false }
+  var app = App.new()
   (ending, received) = terminal.full_screen(time_to_stop, screen => with ScreenIo = screen.io() {
-    ui.run(edit app, (edit draft, edit provider) => with ui.View = edit provider {
-      view.show(edit draft, file)
+    ui.run(edit app, options, (edit draft, edit provider) => with ui.View = edit provider {
+      view.show(edit draft, file, title)
     })
   })
 
@@ -37,8 +74,14 @@ fn run_on_screen(file: Records) -> ui.Ending {
 
 fn main() -> u8 {
   options = cli.read<Options>("recview") catch e { return cli.report(e) }
-  bytes = io.read(options.records.path()) catch e { return io.report(1, "recview: {e}") }
-  ending = run_on_screen(Records { bytes, length: options.length }) catch e {
+  file = load(options) catch e {
+    return match e {
+      Refused(refused) => io.report(1, "recview: {refused.message}")
+      io.Error(reason) => io.report(1, "recview: {reason}")
+    }
+  }
+
+  ending = run_on_screen(file, title_of(options)) catch e {
     return io.report(1, "recview: can't use the terminal: {e}")
   }
 

@@ -6,10 +6,12 @@ import unix { FakeTerminal }
 fn disk_with_files() -> FakeDisk {
   var disk = FakeDisk.new()
   disk.files["policies.dat"] = [0xc1, 0xc2]
+  disk.files["policy.cpy"] = copy "\u{feff}01 NAME PIC XX.\r\n\x1a".bytes
+  disk.files["greek.txt"] = copy "0xC1 0x391\n0xC2 0x3A9".bytes
   disk
 }
 
-with Env = FakeEnv { vars: Map(), arguments: ["policies.dat"] },
+with Env = FakeEnv { vars: Map(), arguments: ["policy.cpy", "policies.dat"] },
   Fs, Disk = disk_with_files(),
   Log = FakeLog.new(),
   Signals = FakeSignals.new(),
@@ -22,7 +24,7 @@ test "q quits, and the terminal is put back" {
   run_as_written()
   Stdin.after(2s, "q")
   expect main() == 0 and Terminal.mode is :normal
-  expect Stdout.out.contains("Records")
+  expect Stdout.out.contains(`"AB"`)
 }
 
 test "Ctrl-C isn't a success" {
@@ -41,4 +43,21 @@ test "the terminal is put back after SIGTERM" {
 test "it says so if there's no terminal" {
   Terminal.attached = false
   expect main() == 1 and Log.lines.any(line => line.contains("can't use the terminal"))
+}
+
+test "--table supplies the characters" {
+  run_as_written()
+  Env.arguments = ["policy.cpy", "policies.dat", "--table", "greek.txt"]
+  Stdin.after(1s, "q")
+  expect main() == 0 and Stdout.out.contains(`"ΑΩ"`)
+}
+
+test "a bad layout is refused with its file and line" {
+  Fs.files["policy.cpy"] = copy "01 POLICY.\n05 RATE COMP-2.".bytes
+  expect main() == 1 and Log.lines == ["recview: policy.cpy:2: COMP-2 isn't supported"]
+}
+
+test "a missing file is named" {
+  Env.arguments = ["policy.cpy", "absent.dat"]
+  expect main() == 1 and Log.lines == [`recview: "absent.dat": no such file or folder`]
 }

@@ -1,0 +1,8 @@
+// The styles that the parts of the screen share. Nothing is told by color alone.
+import extra/tui { Style }
+
+pub const plain = Style {}
+pub const muted = Style { dim: true }
+pub const strong = Style { bold: true }
+pub const damaged = Style { color: :red, bold: true }
+pub const warning = Style { color: :yellow }

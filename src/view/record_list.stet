@@ -1,0 +1,61 @@
+// The list of records.
+import extra/term_ui as ui
+import ../app { App }
+import ../dataset { Dataset }
+import ../outline { Row }
+import ./look
+
+const columns = [
+  ui.TableColumn { title: "Record", width: :fit, align: :right },
+  ui.TableColumn { title: "Offset", width: :fit, align: :right },
+  ui.TableColumn { title: "Overlay", width: :at_most(20) },
+  ui.TableColumn { title: "First field", width: :at_most(20) },
+  ui.TableColumn { title: "Contents" },
+]
+
+// More fields than this wouldn't fit on a line.
+const previewed_fields = 40
+
+// The cells of one record's line.
+data Summary { cells: [Text; 5], is_invalid: Bool }
+
+pub fn show(edit app: App, file: Dataset) {
+  count = app.list_size(file)
+  kind = if app.is_filtered { "Invalid records" } else { "All records" }
+  ui.panel("{kind}: {app.position(file) + 1} of {count}", () => {
+    var summaries = Map<Size, Summary>()  // This saves reading a record again for each column.
+    selected = ui.table_list("records", columns, count, app.position(file), (position, column) => {
+      index = app.record_at(file, position)
+      summary = summaries.get_or_insert_by(index, () => summarize(file, index))
+      style = if summary.is_invalid { look.damaged } else { look.plain }
+      ui.label(summary.cells[column], style: style, align: columns[column].align)
+    })
+
+    app.select(file, selected)
+  })
+}
+
+fn summarize(file: Dataset, index: Size) -> Summary {
+  rows = file.rows(index)
+  fields = rows.filter(row => row.content is :field(_))
+  var values = fields.first_items(previewed_fields).map(row => {
+    row.value(file.records.get(index), file.chars)?.shown() else "✗"
+  })
+
+  first = if values.is_empty() { "" } else { values.remove(0) }
+  var problems = rows
+    .filter_map(row => row.problem)
+    .first_items(previewed_fields)
+    .map(problem => { "✗ {problem.field}: {problem.fault.reason.title}" })
+
+  problems.dedup()  // A damaged type field or count is also blamed by what it controls.
+  is_invalid = not problems.is_empty()
+  contents = if is_invalid { problems.join("  ") } else { values.join(" ") }
+  cells = ["{index + 1}", "{file.records.start(index)}", first_overlay(rows), first, contents]
+  Summary { cells, is_invalid }
+}
+
+fn first_overlay(rows: [Row]) -> Text {
+  at = rows.find_where(row => row.content is :choice(_, _)) else return ""
+  if rows[at].problem is none { rows[at + 1].name } else { "?" }
+}

@@ -1,0 +1,44 @@
+// What the screen shows, and what each key does.
+import extra/term_ui as ui
+import extra/tui { Run }
+import ../app { App }
+import ../dataset { Dataset }
+import ./look
+import ./record_list
+
+// `title` names the file and the character table.
+pub fn show(edit app: App, file: Dataset, title: Str) {
+  ui.intercept_keys(_ => {
+    app.notice.clear()
+    false
+  })
+
+  title_line(file, title)
+  if file.records.count() == 0 {
+    ui.panel("All records", height: :fill, () => ui.label("The file is empty."))
+  } else {
+    record_list.show(edit app, file)
+    shared_keys(edit app, file)
+  }
+
+  if ui.is_pressed(:char('q'), help: "quit") { ui.quit() }
+  if app.notice.is_empty() { ui.key_help() } else { ui.label(app.notice, style: look.warning) }
+}
+
+fn title_line(file: Dataset, title: Str) {
+  count = file.records.count().with_noun("record", "records")
+  length = file.records.length.with_noun("byte", "bytes")
+  style = if file.invalid.is_empty() { look.plain } else { look.damaged }
+  runs = [
+    Run { text: " {title}", style: look.strong },
+    Run { text: " · {count} of {length} · " },
+    Run { text: "{file.invalid.size} invalid", style },
+  ]
+
+  ui.styled_text(runs, wraps: false)
+}
+
+fn shared_keys(edit app: App, file: Dataset) {
+  filter_help = if app.is_filtered { "show all" } else { "only invalid" }
+  if ui.is_pressed(:char('f'), help: filter_help) { app.toggle_filter(file) }
+}
