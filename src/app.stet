@@ -1,10 +1,18 @@
 // Where the operator is in the file, and how she moves. This module knows nothing about the screen.
+import ./cursor { Cursor }
 import ./dataset { Dataset }
+
+pub table Direction | step: Int | word: Str {
+  forward           | 1         | "later"
+  backward          | -1        | "earlier"
+}
 
 pub type App {
   // While the filter is on, this is always an invalid record.
   pub readonly record: Size = 0,
   pub readonly is_filtered: Bool = false,
+  // The place in that record if it's open, or none if the list is showing.
+  pub cursor: Cursor? = none,
   // Why the last key did nothing.
   pub notice: Text = "",
 }
@@ -25,7 +33,40 @@ pub fn App.position(self, file: Dataset) -> Size {
   if @is_filtered { file.invalid_before(@record) } else { @record }
 }
 
-pub fn App.select(edit self, file: Dataset, position: Size) { @record = @record_at(file, position) }
+pub fn App.select(edit self, file: Dataset, position: Size) {
+  @move_to(file, @record_at(file, position))
+}
+
+fn App.move_to(edit self, file: Dataset, index: Size) {
+  if index == @record { return }
+  @record = index
+  if @cursor is not none { @open(file) }
+}
+
+fn App.open(edit self, file: Dataset) { @cursor = Cursor.new(file.rows(@record)) }
+
+// Goes one level in: from the list to a record, or from a group to its first field.
+pub fn App.descend(edit self, file: Dataset) {
+  rows = file.rows(@record)
+  if edit @cursor is some(place) { place.descend(rows) } else { @open(file) }
+}
+
+pub fn App.ascend(edit self, file: Dataset) {
+  rows = file.rows(@record)
+  if edit @cursor is some(place) and not place.ascend(rows) { @cursor = none }
+}
+
+pub fn App.back(edit self) { @cursor = none }
+
+// Moves to the record that's next to this one in the list.
+pub fn App.step(edit self, file: Dataset, direction: Direction) {
+  position = @position(file) + direction.step
+  if 0 <= position < @list_size(file) {
+    @select(file, position)
+  } else {
+    @notice = "There's no {direction.word} record in the list."
+  }
+}
 
 pub fn App.toggle_filter(edit self, file: Dataset) {
   if file.invalid.is_empty() {

@@ -1,4 +1,4 @@
-// The styles that the parts of the screen share. Nothing is told by color alone.
+// The styles and notation that the parts of the screen share. Nothing is told by color alone.
 import extra/tui { Style }
 
 pub const plain = Style {}
@@ -6,3 +6,5 @@ pub const muted = Style { dim: true }
 pub const strong = Style { bold: true }
 pub const damaged = Style { color: :red, bold: true }
 pub const warning = Style { color: :yellow }
+
+pub fn hex(number: Int, width: Int = 2) -> Text { number.hex(width).upper_ascii() }

@@ -3,6 +3,7 @@ import extra/term_ui as ui
 import extra/tui { Run }
 import ../app { App }
 import ../dataset { Dataset }
+import ./field_list
 import ./look
 import ./record_list
 
@@ -17,7 +18,13 @@ pub fn show(edit app: App, file: Dataset, title: Str) {
   if file.records.count() == 0 {
     ui.panel("All records", height: :fill, () => ui.label("The file is empty."))
   } else {
-    record_list.show(edit app, file)
+    index = app.record
+    if edit app.cursor is some(place) {
+      field_list.show(edit place, file, index, file.rows(index))
+    } else {
+      record_list.show(edit app, file)
+    }
+
     shared_keys(edit app, file)
   }
 
@@ -39,6 +46,11 @@ fn title_line(file: Dataset, title: Str) {
 }
 
 fn shared_keys(edit app: App, file: Dataset) {
+  if ui.is_pressed(:enter, help: "open") or ui.is_pressed(:right) { app.descend(file) }
+  if ui.is_pressed(:left) { app.ascend(file) }
+  if app.cursor is not none and ui.is_pressed(:escape, help: "back") { app.back() }
+  if ui.is_pressed(:char(']')) { app.step(file, :forward) }
+  if ui.is_pressed(:char('[')) { app.step(file, :backward) }
   filter_help = if app.is_filtered { "show all" } else { "only invalid" }
   if ui.is_pressed(:char('f'), help: filter_help) { app.toggle_filter(file) }
 }

@@ -3,6 +3,9 @@ import extra/tui { Frame }
 import ../sample
 
 const down = "\x1b[B"
+const right = "\x1b[C"
+const left = "\x1b[D"
+const escape = "\x1b"
 const end = "\x1b[F"
 
 fn frame_after(keys: Str, file: Dataset) -> Frame {
@@ -47,4 +50,32 @@ test "the filter says so if nothing is invalid, until the next key" {
 
 test "an empty file says so" {
   expect screen_after("f\r", []).contains("The file is empty.")
+}
+
+test "a record opens on its groups and fields, read through its overlay alone" {
+  screen = screen_after("\r{down.repeat(17)}")
+  expect screen.contains("BALANCE 46 7 S9(5)V99 -10.50")
+  expect screen.contains(`COVER 53 30 POLICY-TYPE="A"`)
+  expect screen.contains("DEDUCTIBLE 72 4 S9(5)V99 COMP-3 +500.00")
+  expect not screen.contains("HOME-COVER")
+}
+
+test "a bad record opens at its bad field, which shows its raw bytes" {
+  expect selection_after("f\r") == "PREMIUM 33 5 S9(7)V99 COMP-3 ✗ bad digit X'00004F700C'"
+  expect selection_after("f\r]") == `COVER 53 30 POLICY-TYPE="M" ✗ unknown type X'D4'`
+}
+
+test "a folded group still shows that it holds a problem" {
+  expect selection_after("f]]]\r{left} ") == "▸ CLAIM(2) 97 13 ✗ inside"
+  expect not screen_after("f]]]\r{left} ").contains("bad sign")
+  expect selection_after("f]]]\r{left} {right}").starts_with("CLAIM-DATE 97 ")
+}
+
+test "Escape and Left lead back to the list, at the record that was open" {
+  expect selection_after("f\r]{each(escape, left + left)}").starts_with("9 1024 ")
+}
+
+test "stepping stops at the ends of the list" {
+  expect screen_after("f\r[").contains("There's no earlier record in the list.")
+  expect screen_after("{end}\r]").contains("Record 40 of 40 · invalid · only 50 of 128 bytes")
 }

@@ -1,0 +1,67 @@
+// A place in one record's outline. Each function takes the rows of that outline.
+import ./outline { Row }
+
+pub type Cursor {
+  // This row is never inside a folded one.
+  pub readonly row: Size = 0,
+  pub readonly folded: Set<Size> = Set(),
+}
+
+// A record opens at its first problem.
+pub fn Cursor.new(rows: [Row]) -> Cursor {
+  Cursor { row: rows.find_where(row => row.problem is not none) else 0 }
+}
+
+pub fn Cursor.visible_rows(self, rows: [Row]) -> List<Size> {
+  var visible = List<Size>(), at = 0
+  while at < rows.size {
+    visible.push(at)
+    at += 1 + (if @folded.has(at) { descendants(rows, at).size } else { 0 })
+  }
+
+  visible
+}
+
+pub fn Cursor.move_to(edit self, rows: [Row], at: Size) {
+  if at == @row { return }
+  @row = at
+  for ancestor in ancestors(rows, at) { _ = @folded.swap_remove(ancestor) }
+}
+
+pub fn Cursor.toggle_fold(edit self, rows: [Row]) {
+  if @folded.has(@row) {
+    _ = @folded.swap_remove(@row)
+  } else if has_children(rows, @row) {
+    @folded.add(@row)
+  }
+}
+
+pub fn Cursor.descend(edit self, rows: [Row]) {
+  if has_children(rows, @row) { @move_to(rows, @row + 1) }
+}
+
+// Returns false if there's nothing above it in the record.
+pub fn Cursor.ascend(edit self, rows: [Row]) -> Bool {
+  @row = ancestors(rows, @row).last() else return false
+  true
+}
+
+pub fn has_children(rows: [Row], at: Size) -> Bool {
+  rows.get(at + 1) is some(next) and next.depth > rows[at].depth
+}
+
+pub fn descendants(rows: [Row], at: Size) -> [Row] {
+  after = rows[at + 1..]
+  after[..after.find_where(row => row.depth <= rows[at].depth) else after.size]
+}
+
+// The groups that hold a row, from the outside in.
+pub fn ancestors(rows: [Row], at: Size) -> List<Size> {
+  var path = List<Size>(), inner = at
+  while rows[..inner].find_last_where(row => row.depth < rows[inner].depth) is some(parent) {
+    path.push(parent)
+    inner = parent
+  }
+
+  path.reversed()
+}
