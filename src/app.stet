@@ -45,7 +45,7 @@ fn App.move_to(edit self, file: Dataset, index: Size) {
 
 fn App.open(edit self, file: Dataset) { @cursor = Cursor.new(file.rows(@record)) }
 
-// Goes one level in: from the list to a record, or from a group to its first field.
+// Goes one level in: from the list to a record, and on through its groups to a field's bytes.
 pub fn App.descend(edit self, file: Dataset) {
   rows = file.rows(@record)
   if edit @cursor is some(place) { place.descend(rows) } else { @open(file) }
@@ -56,7 +56,10 @@ pub fn App.ascend(edit self, file: Dataset) {
   if edit @cursor is some(place) and not place.ascend(rows) { @cursor = none }
 }
 
-pub fn App.back(edit self) { @cursor = none }
+// Goes from the bytes to the fields, or from the fields to the list.
+pub fn App.back(edit self) {
+  if edit @cursor is some(place) and not place.leave_bytes() { @cursor = none }
+}
 
 // Moves to the record that's next to this one in the list.
 pub fn App.step(edit self, file: Dataset, direction: Direction) {

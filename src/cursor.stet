@@ -5,6 +5,8 @@ pub type Cursor {
   // This row is never inside a folded one.
   pub readonly row: Size = 0,
   pub readonly folded: Set<Size> = Set(),
+  // An offset in the record, once the operator has gone down to the bytes. `row` holds that byte.
+  pub readonly byte: Size? = none,
 }
 
 // A record opens at its first problem.
@@ -36,9 +38,22 @@ pub fn Cursor.toggle_fold(edit self, rows: [Row]) {
   }
 }
 
+// Goes from a group to its first field, or from a field to its offending byte or else its first.
 pub fn Cursor.descend(edit self, rows: [Row]) {
-  if has_children(rows, @row) { @move_to(rows, @row + 1) }
+  if @byte is not none { return }
+  if has_children(rows, @row) { return @move_to(rows, @row + 1) }
+  @move_to_byte(rows, rows[@row].landing_offset())
 }
+
+pub fn Cursor.move_to_byte(edit self, rows: [Row], offset: Size) {
+  owner =
+    rows.find_last_where(row => row.span.has(offset)) else panic("the first row has every byte")
+  @move_to(rows, owner)
+  @byte = offset
+}
+
+// Returns false if it wasn't among the bytes.
+pub fn Cursor.leave_bytes(edit self) -> Bool { @byte.take() is not none }
 
 // Returns false if there's nothing above it in the record.
 pub fn Cursor.ascend(edit self, rows: [Row]) -> Bool {

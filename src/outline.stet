@@ -41,6 +41,9 @@ pub fn Row.label(self) -> Text {
   if @occurrence is some(number) { "{@name}({number})" } else { @name }
 }
 
+// The byte to look at first.
+pub fn Row.landing_offset(self) -> Size { @problem?.offset() else @span.start }
+
 pub fn Row.value(self, record: [u8], chars: Charset) -> Value? {
   :field(field) = @content else return none
   field.picture.value(@span.bytes_in(record), chars)

@@ -4,6 +4,7 @@ import extra/tui { Style }
 pub const plain = Style {}
 pub const muted = Style { dim: true }
 pub const strong = Style { bold: true }
+pub const selected = Style { color: :cyan, bold: true }
 pub const damaged = Style { color: :red, bold: true }
 pub const warning = Style { color: :yellow }
 

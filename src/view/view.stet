@@ -3,6 +3,7 @@ import extra/term_ui as ui
 import extra/tui { Run }
 import ../app { App }
 import ../dataset { Dataset }
+import ./byte_pane
 import ./field_list
 import ./look
 import ./record_list
@@ -20,7 +21,11 @@ pub fn show(edit app: App, file: Dataset, title: Str) {
   } else {
     index = app.record
     if edit app.cursor is some(place) {
-      field_list.show(edit place, file, index, file.rows(index))
+      rows = file.rows(index)
+      ui.with_size((_, height) => {
+        field_list.show(edit place, file, index, rows)
+        byte_pane.show(edit place, file, index, rows, max_lines: max(height / 5, 1))
+      })
     } else {
       record_list.show(edit app, file)
     }

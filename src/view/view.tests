@@ -79,3 +79,30 @@ test "stepping stops at the ends of the list" {
   expect screen_after("f\r[").contains("There's no earlier record in the list.")
   expect screen_after("{end}\r]").contains("Record 40 of 40 · invalid · only 50 of 128 bytes")
 }
+
+test "three keys lead to the offending byte" {
+  screen = screen_after("f\r\r")
+  expect screen.contains("Byte 0x4F at record offset 35, file offset 419 (0x1A3)")
+  expect screen.contains("✗ PREMIUM: the low half of this byte isn't a digit")
+  expect screen.contains("000001A0 40 00 00>4F 70 0C F2")
+  expect selection_after("f\r\r").ends_with("4F|")
+}
+
+test "an unknown type leads to the type field's byte" {
+  screen = screen_after("f]\r")
+  expect screen.contains("Byte 0xD4 at record offset 8, file offset 1032")
+  expect screen.contains("no overlay is listed for this type") and not screen.contains("-COVER")
+  expect selection_after("f]\r\r").starts_with("POLICY-TYPE 8 ")
+}
+
+test "a short record leads to its first missing byte, and no further" {
+  screen = screen_after("{end}\r\r{each("", right, down, end)}")
+  expect screen.contains("No byte at record offset 50, file offset 5042")
+}
+
+test "the arrows move among the bytes, and the field follows" {
+  expect screen_after("f\r\r{left}").contains("Byte 0x00 at record offset 34")
+  expect screen_after("f\r\r{left}").contains("✗ PREMIUM: bad digit at record offset 35")
+  expect screen_after("f\r\r{down}{down}").contains("POLICY › COVER › AUTO-COVER › VEHICLE")
+  expect selection_after("f\r\r{down}{escape}{down}").starts_with("▾ COVER ")
+}
