@@ -71,6 +71,44 @@ pub fn App.step(edit self, file: Dataset, direction: Direction) {
   }
 }
 
+// Moves to the next problem in the open record, or else to the next invalid record.
+pub fn App.seek_problem(edit self, file: Dataset, direction: Direction) {
+  if @cursor?.row is some(current) and @seek_in_record(file, current, direction) { return }
+
+  position = match direction {
+    :forward => file.invalid_before(@record + 1)
+    :backward => file.invalid_before(@record) - 1
+  }
+
+  index = file.invalid.get(position) else {
+    @notice = "There's no {direction.word} problem."
+    return
+  }
+
+  @move_to(file, index)
+
+  // A record opens at its first problem, but going backward its last comes next.
+  if direction is :backward { _ = @seek_in_record(file, file.rows(index).size, direction) }
+}
+
+// Returns whether the open record has a problem beyond that row.
+fn App.seek_in_record(edit self, file: Dataset, start: Size, direction: Direction) -> Bool {
+  rows = file.rows(@record)
+  edit place = @cursor else return false
+  var at = start + direction.step
+  while 0 <= at < rows.size {
+    if rows[at].problem is not none {
+      _ = place.leave_bytes()
+      place.move_to(rows, at)
+      return true
+    }
+
+    at += direction.step
+  }
+
+  false
+}
+
 pub fn App.toggle_filter(edit self, file: Dataset) {
   if file.invalid.is_empty() {
     @notice = "No record is invalid."

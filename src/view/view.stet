@@ -56,6 +56,8 @@ fn shared_keys(edit app: App, file: Dataset) {
   if app.cursor is not none and ui.is_pressed(:escape, help: "back") { app.back() }
   if ui.is_pressed(:char(']')) { app.step(file, :forward) }
   if ui.is_pressed(:char('[')) { app.step(file, :backward) }
+  if ui.is_pressed(:char('n'), help: "next problem") { app.seek_problem(file, :forward) }
+  if ui.is_pressed(:char('p')) { app.seek_problem(file, :backward) }
   filter_help = if app.is_filtered { "show all" } else { "only invalid" }
   if ui.is_pressed(:char('f'), help: filter_help) { app.toggle_filter(file) }
 }

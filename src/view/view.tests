@@ -106,3 +106,17 @@ test "the arrows move among the bytes, and the field follows" {
   expect screen_after("f\r\r{down}{down}").contains("POLICY › COVER › AUTO-COVER › VEHICLE")
   expect selection_after("f\r\r{down}{escape}{down}").starts_with("▾ COVER ")
 }
+
+test "n and p visit every problem in order, within and across records" {
+  var contents = copy sample.bytes
+  contents[3 * 128 + 40] = 0x40
+  stops = [("", 419), ("n", 424), ("nn", 1032), ("nnp", 424), ("nnpp", 419), ("{left} n", 419)]
+  for (keys, offset) in stops {
+    expect screen_after("n\r{keys}", contents).contains("file offset {offset} ")
+  }
+}
+
+test "n and p say when there are no more problems" {
+  expect screen_after("np").contains("There's no earlier problem.")
+  expect screen_after("{end}\rn").contains("There's no later problem.")
+}
