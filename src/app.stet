@@ -7,12 +7,21 @@ pub table Direction | step: Int | word: Str {
   backward          | -1        | "earlier"
 }
 
+// What a number that the operator types stands for.
+pub table Target | noun: Str {
+  record         | "record"
+  offset         | "file offset"
+}
+
+pub type Dialog = help | go_to(target: Target, typed: Text)
+
 pub type App {
   // While the filter is on, this is always an invalid record.
   pub readonly record: Size = 0,
   pub readonly is_filtered: Bool = false,
   // The place in that record if it's open, or none if the list is showing.
   pub cursor: Cursor? = none,
+  pub dialog: Dialog? = none,
   // Why the last key did nothing.
   pub notice: Text = "",
 }
@@ -117,4 +126,31 @@ pub fn App.toggle_filter(edit self, file: Dataset) {
 
   @is_filtered = not @is_filtered
   @select(file, min(@position(file), @list_size(file) - 1))
+}
+
+// Opens a record by its number, or a byte by its offset in the file. A failed batch gives one of
+// those.
+pub fn App.go_to(edit self, file: Dataset, target: Target, typed: Str) {
+  length = file.records.length
+  match (target, parse_number(typed)) {
+    (:record, some(number)) if 1 <= number <= file.records.count() => @jump(file, number - 1)
+    (:offset, some(offset)) if offset < file.records.bytes.size => {
+      @jump(file, offset / length)
+      rows = file.rows(@record)
+      if edit @cursor is some(place) { place.move_to_byte(rows, offset % length) }
+    }
+    else => @notice = "There's no {target.noun} {typed}."
+  }
+}
+
+// Turns the filter off if it would hide the record.
+fn App.jump(edit self, file: Dataset, index: Size) {
+  if not file.is_invalid(index) { @is_filtered = false }
+  @record = index
+  @open(file)
+}
+
+fn parse_number(typed: Str) -> Int? {
+  text = typed.trim().lower_ascii()
+  if text.strip_prefix("0x") is some(hex) { hex.parse_digits(16) } else { text.parse_digits(10) }
 }

@@ -25,7 +25,7 @@ pub fn Dataset.rows(self, index: Size) -> List<Row> {
   outline.of_record(@root, @records.get(index), @chars)
 }
 
-fn Dataset.is_invalid(self, index: Size) -> Bool {
+pub fn Dataset.is_invalid(self, index: Size) -> Bool {
   require index < @records.count()
 
   @rows(index).any(row => row.problem is not none)

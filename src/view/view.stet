@@ -4,6 +4,7 @@ import extra/tui { Run }
 import ../app { App }
 import ../dataset { Dataset }
 import ./byte_pane
+import ./dialogs
 import ./field_list
 import ./look
 import ./record_list
@@ -33,8 +34,10 @@ pub fn show(edit app: App, file: Dataset, title: Str) {
     shared_keys(edit app, file)
   }
 
+  if ui.is_pressed(:char('?'), help: "keys") { app.dialog = :help }
   if ui.is_pressed(:char('q'), help: "quit") { ui.quit() }
   if app.notice.is_empty() { ui.key_help() } else { ui.label(app.notice, style: look.warning) }
+  dialogs.show(edit app, file)
 }
 
 fn title_line(file: Dataset, title: Str) {
@@ -58,6 +61,8 @@ fn shared_keys(edit app: App, file: Dataset) {
   if ui.is_pressed(:char('[')) { app.step(file, :backward) }
   if ui.is_pressed(:char('n'), help: "next problem") { app.seek_problem(file, :forward) }
   if ui.is_pressed(:char('p')) { app.seek_problem(file, :backward) }
+  if ui.is_pressed(:char('g')) { app.dialog = :go_to(:record, "") }
+  if ui.is_pressed(:char('o')) { app.dialog = :go_to(:offset, "") }
   filter_help = if app.is_filtered { "show all" } else { "only invalid" }
   if ui.is_pressed(:char('f'), help: filter_help) { app.toggle_filter(file) }
 }

@@ -120,3 +120,41 @@ test "n and p say when there are no more problems" {
   expect screen_after("np").contains("There's no earlier problem.")
   expect screen_after("{end}\rn").contains("There's no later problem.")
 }
+
+test "g opens a record, and turns off a filter that would hide it" {
+  expect screen_after("fg9\r{escape}").contains("Invalid records: 2 of 7")
+  expect screen_after("fg10\r{escape}").contains("All records: 10 of 40")
+}
+
+test "o goes to a byte of the file" {
+  expect screen_after("o{each("419", "0x1A3")}\r").contains("Byte 0x4F at record offset 35,")
+}
+
+test "a place that isn't in the file is refused" {
+  number = each("0", "41", "-1", "x", "99999999999999999999")
+  expect screen_after("g{number}\r").contains("There's no record {number}.")
+  expect screen_after("o5042\r").contains("There's no file offset 5042.")
+}
+
+test "? lists the keys until it's closed" {
+  expect screen_after("?").contains("fold or unfold")
+  expect not screen_after("?{escape}").contains("fold or unfold")
+}
+
+test "no keys at any size lose the place or get past the filter" (
+  choices: List<u8>,
+  width: u8,
+  height: u8,
+) {
+  file = sample.policies()
+  var app = App.new(), session = ui.Session.new((width % 100, height % 40))
+  for choice in choices.first_items(60) {
+    events = session.active_events()
+    session.send_event(events[choice % events.size])
+    _ = session.render((edit provider) => with ui.View = edit provider { show(edit app, file, "") })
+    expect app.record < 40 and (not app.is_filtered or file.is_invalid(app.record))
+    if app.cursor is some(place) and place.byte is some(offset) {
+      expect file.rows(app.record)[place.row].span.has(offset)
+    }
+  }
+}

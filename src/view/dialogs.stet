@@ -1,0 +1,51 @@
+// The list of keys, and the question of where to go.
+import extra/term_ui as ui
+import ../app { App, Target }
+import ../dataset { Dataset }
+import ./look
+
+const keys: List<(Text, Text)> = [
+  ("↑ ↓ PgUp PgDn Home End", "move"),
+  ("Enter or →", "go in: record, group, field, bytes"),
+  ("←", "go out to the group, and then the list"),
+  ("← →", "move, when among the bytes"),
+  ("Esc", "back to the fields, or to the list"),
+  ("Space", "fold or unfold a group"),
+  ("f", "list only invalid records, or all"),
+  ("n p", "next or previous problem"),
+  ("] [", "next or previous record"),
+  ("g", "go to a record, counting from 1"),
+  ("o", "go to a file offset, counting from 0"),
+  ("q", "quit"),
+]
+
+pub fn show(edit app: App, file: Dataset) {
+  match app.dialog {
+    none => {}
+    some(:help) => help(edit app)
+    some(:go_to(target, typed)) => go_to(edit app, file, target, typed)
+  }
+}
+
+fn help(edit app: App) {
+  ui.dialog("help", "Keys", width: :fixed(68), () => {
+    for (key, effect) in keys {
+      ui.row(() => {
+        ui.label(key, style: look.strong, width: :fixed(24))
+        ui.label(effect)
+      })
+    }
+
+    if ui.is_pressed(:escape, help: "close") or ui.is_pressed(:char('?')) { app.dialog = none }
+    if ui.is_pressed(:char('q'), help: "quit") { ui.quit() }
+  })
+}
+
+fn go_to(edit app: App, file: Dataset, target: Target, take typed: Text) {
+  ui.dialog("go to", "Go to {target.noun}", () => {
+    is_entered = ui.text_input("number", edit typed, placeholder: "a number, such as 419 or 0x1A3")
+    is_canceled = ui.is_pressed(:escape, help: "cancel")
+    if is_entered and not typed.is_blank() { app.go_to(file, target, typed) }
+    app.dialog = if is_entered or is_canceled { none } else { :go_to(target, typed) }
+  })
+}
