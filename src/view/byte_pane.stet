@@ -48,7 +48,10 @@ pub fn show(edit place: Cursor, file: Dataset, index: Size, rows: [Row], max_lin
     }
 
     ui.label(dump.whereabouts(offset), style: look.strong)
-    if row.problem is some(problem) {
+
+    // An unknown type or a bad count is a problem of the row that the byte controls.
+    blamed = rows.first_where(each => each.problem?.offset() == offset)
+    if (row.problem else blamed?.problem) is some(problem) {
       ui.text(explanation(problem, offset), style: look.damaged)
     } else {
       ui.label(row.value(dump.record, file.chars)?.shown() else "")

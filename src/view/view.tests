@@ -89,7 +89,7 @@ test "three keys lead to the offending byte" {
 }
 
 test "an unknown type leads to the type field's byte" {
-  screen = screen_after("f]\r")
+  screen = screen_after("f]\r{each("", "\r")}")
   expect screen.contains("Byte 0xD4 at record offset 8, file offset 1032")
   expect screen.contains("no overlay is listed for this type") and not screen.contains("-COVER")
   expect selection_after("f]\r\r").starts_with("POLICY-TYPE 8 ")
