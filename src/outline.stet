@@ -49,6 +49,12 @@ pub fn Row.value(self, record: [u8], chars: Charset) -> Value? {
   field.picture.value(@span.bytes_in(record), chars)
 }
 
+// The value of the field that chooses among this row's overlays.
+pub fn Row.type_value(self, record: [u8], chars: Charset) -> Value? {
+  :choice(field, span) = @content else return none
+  field.picture.value(span.bytes_in(record), chars)
+}
+
 // A damaged field doesn't stop the reading. The outline of a short record stops where its bytes do.
 pub fn of_record(root: Item, record: [u8], chars: Charset) -> List<Row> {
   var reader = Reader { record, chars }

@@ -3,22 +3,26 @@ import extra/term_ui as ui
 import ../charset { Charset }
 import ../cursor { Cursor }
 import ../dataset { Dataset }
-import ../outline { Problem, Row }
+import ../outline { Row }
 import ./look
-
-const columns = [
-  ui.TableColumn { title: "Field", width: :at_most(40) },
-  ui.TableColumn { title: "Offset", width: :fit, align: :right },
-  ui.TableColumn { title: "Size", width: :fit, align: :right },
-  ui.TableColumn { title: "Layout", width: :at_most(30) },
-  ui.TableColumn { title: "Value" },
-]
 
 // More bytes than this wouldn't fit on a line.
 const previewed_bytes = 64
 
-pub fn show(edit place: Cursor, file: Dataset, index: Size, rows: [Row]) {
+// Long names and pictures are cut, so that they leave room for the values.
+fn columns_for(width: Size) -> List<ui.TableColumn> {
+  [
+    ui.TableColumn { title: "Field", width: :at_most(width / 3) },
+    ui.TableColumn { title: "Offset", width: :fit, align: :right },
+    ui.TableColumn { title: "Size", width: :fit, align: :right },
+    ui.TableColumn { title: "Layout", width: :at_most(width / 5) },
+    ui.TableColumn { title: "Value" },
+  ]
+}
+
+pub fn show(edit place: Cursor, file: Dataset, index: Size, rows: [Row], width: Size) {
   record = file.records.get(index)
+  columns = columns_for(width)
   visible = place.visible_rows(rows)
   position = visible.find(place.row) else panic("the cursor's row is never folded away")
   ui.panel(title(file, index, rows), () => {
@@ -30,19 +34,9 @@ pub fn show(edit place: Cursor, file: Dataset, index: Size, rows: [Row]) {
       takes_focus: false,
       (line, column) => {
         at = visible[line]
-        row = rows[at]
-        hides_problem = place.folded.has(at)
-          and cursor.descendants(rows, at).any(inner => inner.problem is not none)
-        text: Text = match column {
-          0 => name_cell(place, rows, at)
-          1 => "{row.span.start}"
-          2 => "{row.span.size}"
-          3 => layout_cell(row, record, file.chars)
-          _ if hides_problem => "✗ inside"
-          else => value_cell(row, record, file.chars)
-        }
-
-        style = if hides_problem or row.problem is not none { look.damaged } else { look.plain }
+        is_damaged = rows[at].problem is not none or hides_problem(place, rows, at)
+        style = if is_damaged { look.damaged } else { look.plain }
+        text = cell(place, rows, at, column, record, file.chars)
         ui.label(text, style: style, align: columns[column].align)
       },
     )
@@ -60,30 +54,44 @@ fn title(file: Dataset, index: Size, rows: [Row]) -> Text {
   text
 }
 
+fn hides_problem(place: Cursor, rows: [Row], at: Size) -> Bool {
+  place.folded.has(at) and cursor.descendants(rows, at).any(row => row.problem is not none)
+}
+
+fn cell(place: Cursor, rows: [Row], at: Size, column: Size, record: [u8], chars: Charset) -> Text {
+  row = rows[at]
+  match column {
+    0 => name_cell(place, rows, at)
+    1 => "{row.span.start}"
+    2 => "{row.span.size}"
+    3 => layout_cell(row)
+    _ if hides_problem(place, rows, at) => "✗ inside"
+    else => value_cell(row, record, chars)
+  }
+}
+
 fn name_cell(place: Cursor, rows: [Row], at: Size) -> Text {
   mark = if place.folded.has(at) { "▸" } else if cursor.has_children(rows, at) { "▾" } else { " " }
   "{" ".repeat(rows[at].depth)}{mark} {rows[at].label()}"
 }
 
-fn layout_cell(row: Row, record: [u8], chars: Charset) -> Text {
+fn layout_cell(row: Row) -> Text {
   match row.content {
     :field(field) => field.notation
     :unread | :group => ""
     :repeat(repeat) if repeat.counter is none => "OCCURS {repeat.max}"
     :repeat(repeat) => "OCCURS {repeat.min} TO {repeat.max}"
-    :choice(field, span) => {
-      "{field.name}={field.picture.value(span.bytes_in(record), chars)?.shown() else "?"}"
-    }
+    :choice(field, _) => "by {field.name}"
   }
 }
 
 fn value_cell(row: Row, record: [u8], chars: Charset) -> Text {
-  if row.problem is some(problem) { return problem_cell(problem, record) }
-  row.value(record, chars)?.shown() else ""
+  value = (row.value(record, chars) else row.type_value(record, chars))?.shown() else ""
+  problem = row.problem else return value
+  "✗ {problem.fault.reason.title} {hex_literal(problem.span.bytes_in(record))} {value}".trim_end()
 }
 
-fn problem_cell(problem: Problem, record: [u8]) -> Text {
-  bytes = problem.span.bytes_in(record)
+fn hex_literal(bytes: [u8]) -> Text {
   digits = bytes.first_items(previewed_bytes).map(byte => look.hex(byte)).join("")
-  "✗ {problem.fault.reason.title} X'{digits}{if bytes.size > previewed_bytes { "…" } else { "'" }}"
+  if bytes.size > previewed_bytes { "X'{digits}…" } else { "X'{digits}'" }
 }

@@ -23,8 +23,8 @@ pub fn show(edit app: App, file: Dataset, title: Str) {
     index = app.record
     if edit app.cursor is some(place) {
       rows = file.rows(index)
-      ui.with_size((_, height) => {
-        field_list.show(edit place, file, index, rows)
+      ui.with_size((width, height) => {
+        field_list.show(edit place, file, index, rows, width)
         byte_pane.show(edit place, file, index, rows, max_lines: max(height / 5, 1))
       })
     } else {

@@ -1,5 +1,7 @@
 // A Session runs the view with no terminal.
 import extra/tui { Frame }
+import ../charset
+import ../copybook/copybook
 import ../sample
 
 const down = "\x1b[B"
@@ -55,14 +57,14 @@ test "an empty file says so" {
 test "a record opens on its groups and fields, read through its overlay alone" {
   screen = screen_after("\r{down.repeat(17)}")
   expect screen.contains("BALANCE 46 7 S9(5)V99 -10.50")
-  expect screen.contains(`COVER 53 30 POLICY-TYPE="A"`)
+  expect screen.contains(`COVER 53 30 by POLICY-TYPE "A"`)
   expect screen.contains("DEDUCTIBLE 72 4 S9(5)V99 COMP-3 +500.00")
   expect not screen.contains("HOME-COVER")
 }
 
 test "a bad record opens at its bad field, which shows its raw bytes" {
   expect selection_after("f\r") == "PREMIUM 33 5 S9(7)V99 COMP-3 ✗ bad digit X'00004F700C'"
-  expect selection_after("f\r]") == `COVER 53 30 POLICY-TYPE="M" ✗ unknown type X'D4'`
+  expect selection_after("f\r]") == `COVER 53 30 by POLICY-TYPE ✗ unknown type X'D4' "M"`
 }
 
 test "a folded group still shows that it holds a problem" {
@@ -157,4 +159,12 @@ test "no keys at any size lose the place or get past the filter" (
       expect file.rows(app.record)[place.row].span.has(offset)
     }
   }
+}
+
+test "long names leave room for values, and the selected amount is shown in full" {
+  name = "LONG-".repeat(8)
+  root = copybook.parse("05 {name}A PIC S{"9".repeat(29)}V99 COMP-3. 05 {name}B PIC 9(9)V99.")
+  file = Dataset.new(concat([[0x12; 15], [0x3d], [0xf7; 11]]), root, charset.cp037())
+  screen = frame_after("\r\r", file).text()
+  expect screen.contains("777777777.77") and screen.contains("-12121212121212121212121212121.23")
 }
