@@ -103,3 +103,70 @@ test "a bad count is flagged, and no occurrence is read" {
   expect lines(counted, "{each("f0", "f4", "d1")} f7f8f9")[2..] == [" A@1 bad_count@0"]
   expect lines(counted, "40 f7f8f9")[2..] == [" A@1 not_signed_digit@0"]
 }
+
+// One line of a generated layout.
+type Line =
+  | group
+  | repeated_group
+  | field
+  | packed
+  | filler
+  | repeated_field
+  | varying
+  | overlays
+  | close
+
+fn generated_layout(steps: [Line]) -> Text {
+  var source = "01 R. 02 K PIC 9.\n", level = 2
+  for number, step in steps.first_items(12) {
+    name = "{level} F{number}"
+    inner = "{level + 1} K{number} PIC 9."
+    source.add(match step {
+      :group => "{name}. {inner}\n"
+      :repeated_group => "{name} OCCURS 2. {inner}\n"
+      :field => "{name} PIC S99.\n"
+      :packed => "{name} PIC 99 COMP-3.\n"
+      :filler => "{level} PIC XX.\n"
+      :repeated_field => "{name} PIC X OCCURS 2.\n"
+      :varying => "{name} PIC X OCCURS 0 TO 2 DEPENDING ON K.\n"
+      :overlays =>
+        "*@WHEN K = 1\n{name} PIC XXX.\n*@WHEN K = 2\n{level} G REDEFINES F{number}. {inner}\n"
+      :close => ""
+    })
+
+    if step is :group | :repeated_group | :overlays { level += 1 }
+    if step is :close and level > 2 { level -= 1 }
+  }
+
+  source
+}
+
+test "in any layout, each byte is in one row, and a short record is flagged" (
+  steps: List<Line>,
+  noise: List<u8>,
+  cut: u8,
+) {
+  root = copybook.parse(generated_layout(steps)) catch e {
+    expect e.message.contains("DEPENDING ON")
+    return
+  }
+
+  var record: List<u8> = [each(0xf0, 0xf1, 0xf2, 0xf3)]
+  record.extend(noise)
+  record.grow_to(root.size, 0xf1)
+  record.truncate(each(root.size, 1 + cut % root.size))
+  rows = of_record(root, record, ebcdic)
+
+  var covered = 0
+  for at, row in rows {
+    if rows.get(at + 1) is some(next) and next.depth > row.depth { continue }
+    expect row.span.start == covered and row.landing_offset() <= min(record.size, root.size - 1)
+    covered = row.span.end()
+  }
+
+  if record.size == root.size {
+    expect covered == root.size
+  } else {
+    expect covered > record.size and rows.any(row => row.problem is not none)
+  }
+}
