@@ -40,3 +40,7 @@ test "nothing that's read may move with a varying repeat" {
   expect refusal("05 N PIC 9. 05 G OCCURS 2. {varying}").starts_with("1: G repeats")
   expect refusal("05 N PIC X. 05 G. {varying}") == "1: A depends on N, which isn't a whole number"
 }
+
+test "a separate sign can't push a field past the largest size" {
+  expect refusal("01 A PIC S9({Size.largest()}) LEADING SEPARATE.").ends_with("isn't supported")
+}

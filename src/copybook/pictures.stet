@@ -40,7 +40,8 @@ pub fn parse(line: Size, written: Str, usage: Usage, sign: SignPlace) -> Picture
 
 // Returns none if a count is malformed, or the counts add up to more than any size can be.
 fn parse_runs(written: [u8]) -> List<Run>? {
-  var runs = List<Run>(), rest = written, total: Size = 0
+  var runs = List<Run>(), rest = written
+  var total: Size = 1  // This leaves room for a separate sign.
   while rest.first() is some(symbol) {
     var count: Length = 1
     rest = rest[1..]
