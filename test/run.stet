@@ -1,0 +1,62 @@
+// Types into the built program, PROGRAM, on a terminal of its own: first with the example, and then
+// with a long file and with the widest record that a mainframe allows.
+import exec
+import io
+import settings
+import tasks
+import extra/tui
+
+const policy_layout: [u8] = embed "../examples/policy.cpy"
+const policies: [u8] = embed "../examples/policies.dat"
+
+// Opens these files, and for each step types its keys and waits until the screen shows its text.
+fn browse(layout: [u8], contents: [u8], steps: [(Str, Str)]) {
+  io.save("layout.cpy", layout, durable: false)
+  io.save("records.dat", contents, durable: false)
+  program = settings.program("PROGRAM") else panic("PROGRAM isn't set")
+  options = exec.Start {
+    input: :terminal,
+    output: :terminal,
+    rows: 24,
+    columns: 80,
+    input_permit: exec.any_input(),
+  }
+
+  :started(child) =
+    exec.start("{program} layout.cpy records.dat", options) else panic("it didn't start")
+  terminal = Exec.stream(child, :input) else panic("it has no terminal")
+  var screen = tui.Pane.new(80, 24, 0)
+  for (keys, text) in steps {
+    terminal.add(keys.bytes)
+    while not screen.frame(0).text().contains(text) {
+      output = tasks.limit_waits(60s, () => terminal.next()) catch _ { none }
+      _ = screen.push(output else panic("it didn't show {text}, but {screen.frame(0).text()}"))
+    }
+  }
+
+  // Read to the end, since it can't end while the terminal's buffer is full.
+  terminal.add("q".bytes)
+  while tasks.limit_waits(60s, () => terminal.next()) is not none {}
+  if not exec.wait_for_end(child) is :exited(0) { panic("it didn't end cleanly") }
+}
+
+fn main() {
+  browse(policy_layout, policies, [
+    ("", "40 records of 128 bytes · 7 invalid"),
+    ("f\r\r", "Byte 0x4F at record offset 35, file offset 419"),
+    ("n", "unknown type"),
+  ])
+
+  // A million sound policies, and then a bad one.
+  var long = List<u8>()
+  for _ in 0..1_000_000 { long.extend(policies[..128]) }
+  long.extend(policies[384..512])
+  browse(policy_layout, long, [("", "· 1 invalid"), ("f\r\r", "file offset 128000035")])
+
+  var wide = List.filled(100 * 32_760, u8(0xf1))
+  wide[wide.size - 1] = 0x40
+  browse("01 DIGIT PIC 9 OCCURS 32760.", wide, [
+    ("", "· 1 invalid"),
+    ("f\r\r", "file offset 3275999"),
+  ])
+}
