@@ -13,6 +13,11 @@ pub type Dataset {
 }
 
 pub fn Dataset.new(take bytes: List<u8>, take root: Item, chars: Charset) -> Dataset {
+  claim result.records.bytes == old bytes and result.records.length == old root.size
+  claim every index in 0..result.records.count() {
+    result.invalid.has(index) == result.is_invalid(index)
+  }
+
   var file = Dataset { records: Records { bytes, length: root.size }, root, chars }
   file.invalid = file.find_invalid()
   file

@@ -38,6 +38,10 @@ pub fn Picture.is_whole_number(self) -> Bool {
 // There are fewer bytes than the field needs if the file ends inside it.
 pub fn Picture.first_fault(self, bytes: [u8], chars: Charset) -> Fault? {
   require bytes.size <= @size()
+  claim if bytes.size < @size() { result is some(found) and found.at == bytes.size }
+  claim if bytes.size == @size() and self is :packed(numeric) {
+    result == packed.first_fault(bytes, numeric)
+  }
 
   if bytes.size < @size() { return Fault { at: bytes.size, reason: :cut_off } }
   match self {
@@ -53,6 +57,9 @@ pub fn Picture.value(self, bytes: [u8], chars: Charset) -> Value? {
 
   // A damaged field never has a value, and a sound one always has.
   claim (result is none) == (@first_fault(bytes, chars) is not none)
+  claim if self is :packed(numeric) and result is some(found) {
+    found is :number(number) and number == packed.unpack(bytes, numeric)
+  }
 
   if @first_fault(bytes, chars) is not none { return none }
   match self {
