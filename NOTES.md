@@ -11,3 +11,20 @@
 4. A bad record never hides or shifts the next one. Every byte of the file is in a record that I can open.
 5. The filter shows every invalid record, and no other.
 6. My files are never changed.
+
+## Other rules
+- A text byte is invalid if the table has no printable character for it. A text field that's all 0x00 or all 0xFF is valid, and is shown as LOW-VALUES or HIGH-VALUES. A packed or zoned field of those, or of spaces, is invalid.
+- The signs A, C, E and F are plus, and B and D are minus. A minus in an unsigned packed field is invalid, and so is anything but a digit in an unsigned zoned field.
+- A signed amount always shows + or -, even for a stored minus zero. An unsigned one shows neither.
+- A packed field with an even number of digits is invalid unless its first half-byte is 0.
+- Zoned digits are read through the character table. A sign that shares a digit's byte is read from its high half, as in EBCDIC.
+- Any bytes are valid in a binary field. It's shown in full, even beyond its picture's digits.
+- An edited picture, such as `ZZ9.99`, is text. VALUE clauses and levels 66 and 88 are ignored.
+- FILLER, the room that a short overlay leaves, and occurrences beyond the count may hold anything.
+- A text type is compared exactly, apart from trailing spaces, and a numeric one by its value. An overlay with no rule, beside ones that have rules, is never read.
+- A rule is read to the end of its line, even past column 72. It's refused if it repeats a type, or if more than one field in reach has the name that it gives.
+- A damaged or out-of-range DEPENDING ON count makes the record invalid, and no occurrence is read. Without `TO`, the least count is 0.
+- Only FILLER may follow a DEPENDING ON in its record or overlay, and it can't be in a repeated group unless it's in an overlay there. Other layouts are refused, since compilers disagree on their offsets.
+- Bytes left over at the end of the file are one short, invalid record. Its outline stops where its bytes do, and a field that's cut off is reported as that, whatever its other bytes hold.
+- The filter stays off if no record is invalid. Going to a valid record by its number or an offset turns it off.
+- The exit code is 0 after `q`, 130 after Ctrl-C, 1 if a file or the terminal can't be used, and 2 for a wrong command line.
