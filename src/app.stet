@@ -107,7 +107,6 @@ fn App.seek_in_record(edit self, file: Dataset, start: Size, direction: Directio
   var at = start + direction.step
   while 0 <= at < rows.size {
     if rows[at].problem is not none {
-      _ = place.leave_bytes()
       place.move_to(rows, at)
       return true
     }

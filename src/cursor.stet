@@ -27,6 +27,7 @@ pub fn Cursor.visible_rows(self, rows: [Row]) -> List<Size> {
 pub fn Cursor.move_to(edit self, rows: [Row], at: Size) {
   if at == @row { return }
   @row = at
+  @byte = none
   for ancestor in ancestors(rows, at) { _ = @folded.swap_remove(ancestor) }
 }
 
