@@ -18,6 +18,8 @@ data Run { symbol: u8, count: Length }
 const text_symbols = ascii_set("XAZB0/,.+-*$CRD")
 
 pub fn parse(line: Size, written: Str, usage: Usage, sign: SignPlace) -> Picture {
+  require not written.is_empty()  // No token is an empty word.
+
   unsupported = Mistake { line, message: "the picture {written} isn't supported" }
   runs = parse_runs(written) else fail unsupported
 
