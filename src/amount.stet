@@ -59,8 +59,19 @@ pub fn Amount.text(self) -> Text {
   if @places == 0 { whole } else { "{whole}.{@digits[@digits.size - @places..]}" }
 }
 
+// The amount without its point, so that -1.25 is -125.
+pub spec fn Amount.units(self) -> Int {
+  magnitude = value_of_digits(@digits.bytes, 10)
+  if @sign is :minus { -magnitude } else { magnitude }
+}
+
 // Returns none if the amount has decimal places, or doesn't fit.
-pub fn Amount.to_int(self) -> Int? { @text().to_int() }
+pub fn Amount.to_int(self) -> Int? {
+  claim (result is not none) == (@places == 0 and Int.min_value() <= @units() <= Int.max_value())
+  claim if result is some(number) { number == @units() }
+
+  @text().to_int()
+}
 
 expect Amount { sign: :minus, digits: "0012340", places: 2 }.text() == "-123.40"
 expect Amount { sign: :plus, digits: "00005", places: 2 }.text() == "+0.05"

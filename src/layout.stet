@@ -1,5 +1,5 @@
 // The shape of a record. Items follow each other without gaps, so their sizes give their offsets.
-import ./picture { Picture, Value }
+import ./picture { Picture, Value, is_padded_form }
 import ./records { Length }
 
 pub data Item { name: Text, size: Length, shape: Shape }
@@ -14,6 +14,15 @@ pub data Repeat { element: Box<Item>, min: Size, max: Length, counter: Reference
 
 // Returns none if the counter is damaged or out of range.
 pub fn Repeat.count_for(self, counter_value: Value?) -> Size? {
+  // The count is the stored number, and every number in the layout's range is accepted.
+  claim if result is some(count) {
+    @min <= count <= @max and counter_value is some(value) and value.is_number(count)
+  }
+
+  claim if result is none and counter_value is some(value) {
+    every count in @min..=@max { not value.is_number(count) }
+  }
+
   :number(amount) = try counter_value else return none
   count = try amount.to_int()
   if @min <= count <= @max { count } else { none }
@@ -22,7 +31,17 @@ pub fn Repeat.count_for(self, counter_value: Value?) -> Size? {
 // A value of a type field. Text has no trailing spaces.
 pub type Code = text(Text) | number(Int)
 
+// Whether a type field that holds `value` has this type.
+spec fn Code.stands_for(self, value: Value) -> Bool {
+  match self {
+    :text(code) => value is :text(text) and is_padded_form(text.bytes, code.bytes)
+    :number(code) => value.is_number(code)
+  }
+}
+
 fn Code.matches(self, value: Value) -> Bool {
+  claim result == @stands_for(value)
+
   match self {
     :text(code) => value is :text(text) and text.trim_end() == code
     :number(code) => value is :number(amount) and amount.to_int() == code
@@ -43,13 +62,13 @@ pub fn Choice.select(self, type_value: Value?) -> Size? {
   claim if result is some(index) {
     index < @overlays.size
       and type_value is some(value)
-      and any code in @overlays[index].codes { code.matches(value) }
+      and any code in @overlays[index].codes { code.stands_for(value) }
   }
 
   // A type that's listed is never called unknown.
   claim if result is none and type_value is some(value) {
     every overlay in @overlays {
-      every code in overlay.codes { not code.matches(value) }
+      every code in overlay.codes { not code.stands_for(value) }
     }
   }
 

@@ -18,6 +18,21 @@ pub type Value =
   | low_values
   | high_values
 
+// Whether the value is this whole number, however many zeros are in front of it.
+pub spec fn Value.is_number(self, number: Int) -> Bool {
+  self is :number(amount) and amount.places == 0 and amount.units() == number
+}
+
+// Whether `text` is `content` and then only padding, none of which is left in `content`.
+pub spec fn is_padded_form(text: [u8], content: [u8]) -> Bool {
+  content.is_prefix_of(text)
+    and (every at in content.size..text.size { is_padding(text[at]) })
+    and not (content.last() is some(last) and is_padding(last))
+}
+
+// The others are control codes, which a character table never gives.
+spec fn is_padding(byte: u8) -> Bool { byte is ' ' | '\t' | '\n' | '\x0c' | '\r' }
+
 pub fn Picture.size(self) -> Length {
   match self {
     :text(length) => length

@@ -1,0 +1,30 @@
+import ./amount { Amount, Sign }
+
+fn number(sign: Sign, digits: Str, places: Size = 0) -> Value {
+  :number(Amount { sign, digits, places })
+}
+
+test "a text type is compared exactly, apart from trailing spaces" {
+  expect Code.text("A").matches(:text(each("A", "A  ")))
+  expect not Code.text("A").matches(:text(each("AB", "A B", " A", "a", "", "A\u{a0}")))
+  expect not Code.text("AB").matches(:text(each("A", "A ", "BA")))
+}
+
+test "only spaces are the blank type" {
+  expect Code.text("").matches(:text("  "))
+  expect not Code.text("").matches(each(Value.text("A"), Value.low_values, Value.high_values))
+}
+
+test "a numeric type is compared by its value" {
+  expect Code.number(7).matches(number(each(Sign.unsigned, Sign.plus), "{"0".repeat(30)}7"))
+  expect Code.number(0).matches(number(:minus, "00"))
+  expect not Code.number(7).matches(
+    each(
+      number(:minus, "7"),
+      number(:plus, "70"),
+      number(:plus, "70", places: 1),
+      number(:plus, "18446744073709551623"),  // This is 7 in its low 64 bits.
+      Value.text("7"),
+    )
+  )
+}
