@@ -58,6 +58,10 @@ pub fn Picture.first_fault(self, bytes: [u8], chars: Charset) -> Fault? {
     result == packed.first_fault(bytes, numeric)
   }
 
+  claim if bytes.size == @size() and self is :zoned(form) {
+    result == form.first_fault(bytes, chars)
+  }
+
   if bytes.size < @size() { return Fault { at: bytes.size, reason: :cut_off } }
   match self {
     :text(_) => if fill_value(bytes) is none { chars.first_fault(bytes) } else { none }
@@ -74,6 +78,10 @@ pub fn Picture.value(self, bytes: [u8], chars: Charset) -> Value? {
   claim (result is none) == (@first_fault(bytes, chars) is not none)
   claim if self is :packed(numeric) and result is some(found) {
     found is :number(number) and number == packed.unpack(bytes, numeric)
+  }
+
+  claim if self is :zoned(form) and result is some(found) {
+    found is :number(number) and number == form.decode(bytes, chars)
   }
 
   if @first_fault(bytes, chars) is not none { return none }

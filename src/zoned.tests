@@ -36,3 +36,25 @@ test "digits come from the character table" {
   expect plain.decode("42", ascii).text() == "42"
   expect plain.first_fault([0xf4, 0xf2], ascii) == Fault { at: 0, reason: :not_digit }
 }
+
+test "of two bad bytes, the first is blamed, wherever the sign is" {
+  sign = SignPlace { is_leading: each(false, true), is_separate: each(false, true) }
+  form = Zoned { numeric: signed, sign }
+  var bytes = List.filled(form.size(), u8(0xf1))
+  if sign.is_separate {
+    bytes[if sign.is_leading { 0 } else { 3 }] = 0x60
+  }
+
+  expect form.first_fault(bytes, ebcdic) is none
+
+  for at in reverse 0..bytes.size {
+    bytes[at] = 0x40
+    expect form.first_fault(bytes, ebcdic)?.at == at
+  }
+}
+
+test "a SIGN clause does nothing to an unsigned field" {
+  sign = SignPlace { is_leading: each(false, true), is_separate: each(false, true) }
+  form = Zoned { numeric: Numeric { digits: 2 }, sign }
+  expect form.size() == 2 and form.decode([0xf4, 0xf2], ebcdic).text() == "42"
+}
