@@ -29,7 +29,7 @@ fn Amount.whole_part(self) -> Str {
   if zeros == whole.size { "0" } else { whole[zeros..] }
 }
 
-proof fn leading_zeros_add_nothing(digits: [u8], zeros: Int) {
+pub proof fn leading_zeros_add_nothing(digits: [u8], zeros: Int) {
   require 0 <= zeros <= digits.size, every at in 0..zeros { digits[at] == '0' }
   claim value_of_digits(digits, 10) == value_of_digits(digits[zeros..], 10)
 

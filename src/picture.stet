@@ -62,6 +62,8 @@ pub fn Picture.first_fault(self, bytes: [u8], chars: Charset) -> Fault? {
     result == form.first_fault(bytes, chars)
   }
 
+  claim if bytes.size == @size() and self is :binary(_) { result is none }
+
   if bytes.size < @size() { return Fault { at: bytes.size, reason: :cut_off } }
   match self {
     :text(_) => if fill_value(bytes) is none { chars.first_fault(bytes) } else { none }
@@ -84,6 +86,10 @@ pub fn Picture.value(self, bytes: [u8], chars: Charset) -> Value? {
     found is :number(number) and number == form.decode(bytes, chars)
   }
 
+  claim if self is :binary(numeric) and result is some(found) {
+    found is :number(number) and number == binary_amount(bytes, numeric)
+  }
+
   if @first_fault(bytes, chars) is not none { return none }
   match self {
     :text(_) => fill_value(bytes) else Value.text(chars.decode(bytes))
@@ -98,12 +104,35 @@ fn fill_value(bytes: [u8]) -> Value? {
   if bytes.all(byte => byte == 0xff) { :high_values } else { none }
 }
 
-// Big-endian, in two's complement if it's signed. It may have more digits than its picture.
+// Big-endian, in two's complement if it's signed.
+spec fn binary_number(bytes: [u8], is_signed: Bool) -> Int {
+  plain = big_endian(bytes)
+  if is_signed and bytes.first() is some(0x80..=0xff) { plain - pow256(bytes.size) } else { plain }
+}
+
+// It may have more digits than its picture.
 fn binary_amount(bytes: [u8], numeric: Numeric) -> Amount {
+  spec stored = binary_number(bytes, numeric.is_signed)
+  claim result.units() == stored and result.places == numeric.places
+  claim (result.sign is :minus) == (stored < 0)
+  claim (result.sign is :unsigned) == not numeric.is_signed
+
   var number: i128 = if numeric.is_signed and bytes[0] >= 0x80 { -1 } else { 0 }
-  for byte in bytes { number = number * 256 + byte }
+  spec initial = number
+  for at, byte in bytes {
+    invariant number == initial * pow256(at) + big_endian(bytes[..at])
+
+    number = number * 256 + byte
+  }
+
   magnitude = if number < 0 { -number } else { number }
-  numeric.amount("{magnitude}".pad_start(numeric.digits, '0'), number < 0)
+  digits = "{magnitude}".pad_start(numeric.digits, '0')
+  prove number == stored
+  proof decimal_back(magnitude)
+  spec zeros = digits.size - decimal(magnitude).size
+  prove digits.bytes[zeros..] == decimal(magnitude)
+  proof amount.leading_zeros_add_nothing(digits.bytes, zeros)
+  numeric.amount(digits, number < 0)
 }
 
 // Text loses the spaces that pad it.

@@ -39,3 +39,19 @@ test "any bytes give a value or a fault inside them" (bytes: [u8; 2], is_signed:
     expect shown(picture, bytes) is not none or (try picture.first_fault(bytes, ebcdic)).at < 2
   }
 }
+
+test "a binary field of any width has its sign in its first bit" {
+  (digits, size, least, most) = each(
+    (1, 2, "-32768", "65535"),
+    (4, 2, "-32768", "65535"),
+    (5, 4, "-2147483648", "4294967295"),
+    (9, 4, "-2147483648", "4294967295"),
+    (10, 8, "-9223372036854775808", "18446744073709551615"),
+  )
+  signed = Picture.binary(Numeric { digits, is_signed: true })
+  expect signed.size() == size
+  expect shown(signed, List.filled(size, u8(0xff))) == "-1"
+  expect shown(signed, concat([[0x80], List.filled(size - 1, u8(0))])) == least
+  expect shown(signed, concat([List.filled(size - 1, u8(0)), [0x80]])) == "+128"
+  expect shown(:binary(Numeric { digits }), List.filled(size, u8(0xff))) == most
+}
