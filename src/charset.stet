@@ -5,6 +5,8 @@ import ./mistake { Mistake }
 
 // A byte has none if the table leaves it out, or gives it a control code.
 pub type Charset { chars: [Char?; 256] }
+  // No byte of a file can reach the terminal as a control code.
+  claim every entry in @chars { not (entry is some(char) and char.is_unsafe_to_print()) }
 
 const cp037_source: [u8] = embed "../tables/cp037.txt"
 
@@ -60,6 +62,10 @@ pub fn Charset.first_fault(self, bytes: [u8]) -> Fault? {
 
 pub fn Charset.decode(self, bytes: [u8]) -> Text {
   require @first_fault(bytes) is none
+  claim utf8_chars(result.bytes).size == bytes.size
+  claim every at, byte in bytes {
+    @char(byte) is some(char) and Int(char) == utf8_chars(result.bytes)[at]
+  }
 
   var text = ""
   for byte in bytes {

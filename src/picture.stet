@@ -50,6 +50,10 @@ pub fn Picture.is_whole_number(self) -> Bool {
   }
 }
 
+spec fn is_all(bytes: [u8], fill: u8) -> Bool {
+  every byte in bytes { byte == fill }
+}
+
 // There are fewer bytes than the field needs if the file ends inside it.
 pub fn Picture.first_fault(self, bytes: [u8], chars: Charset) -> Fault? {
   require bytes.size <= @size()
@@ -63,6 +67,11 @@ pub fn Picture.first_fault(self, bytes: [u8], chars: Charset) -> Fault? {
   }
 
   claim if bytes.size == @size() and self is :binary(_) { result is none }
+
+  claim if bytes.size == @size() and self is :text(_) {
+    is_filled = is_all(bytes, 0x00) or is_all(bytes, 0xff)
+    if is_filled { result is none } else { result == chars.first_fault(bytes) }
+  }
 
   if bytes.size < @size() { return Fault { at: bytes.size, reason: :cut_off } }
   match self {
@@ -88,6 +97,16 @@ pub fn Picture.value(self, bytes: [u8], chars: Charset) -> Value? {
 
   claim if self is :binary(numeric) and result is some(found) {
     found is :number(number) and number == binary_amount(bytes, numeric)
+  }
+
+  claim if self is :text(_) and result is some(found) {
+    match found {
+      :low_values => is_all(bytes, 0x00)
+      :high_values => is_all(bytes, 0xff)
+      :text(text) =>
+        not is_all(bytes, 0x00) and not is_all(bytes, 0xff) and text == chars.decode(bytes)
+      :number(_) => false
+    }
   }
 
   if @first_fault(bytes, chars) is not none { return none }
@@ -137,6 +156,14 @@ fn binary_amount(bytes: [u8], numeric: Numeric) -> Amount {
 
 // Text loses the spaces that pad it.
 pub fn Value.shown(self) -> Text {
+  claim if self is :number(number) { result == number.text() }
+  claim if self is :text(text) {
+    result.size >= 2
+      and result[0] == '"'
+      and result[result.size - 1] == '"'
+      and is_padded_form(text.bytes, result.bytes[1..result.size - 1])
+  }
+
   match self {
     :text(text) => "\"{text.trim_end()}\""
     :number(number) => number.text()
