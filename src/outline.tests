@@ -1,5 +1,7 @@
 import codec
+import random
 import ./copybook/copybook
+import ./model/fields
 
 const ebcdic = charset.cp037()
 
@@ -168,5 +170,22 @@ test "in any layout, each byte is in one row, and a short record is flagged" (
     expect covered == root.size
   } else {
     expect covered > record.size and rows.any(row => row.problem is not none)
+  }
+}
+
+test "any field shows the value that was stored, or else the first byte that was spoiled" (
+  seed: u64,
+) {
+  var rng = random.new(seed)
+  for _ in 0..20 {
+    form = fields.any_form(edit rng)
+    var stored = fields.any_value(edit rng, form)
+    if rng.chance(0.5) { stored = fields.damaged(edit rng, form, stored) }
+
+    root = copybook.parse("01 A {form.clauses()}.")
+    expect root.size == stored.bytes.size
+    row = of_record(root, stored.bytes, ebcdic)[0]
+    expect row.value(stored.bytes, ebcdic)?.shown() == stored.shown
+    expect row.problem?.fault == stored.fault
   }
 }
