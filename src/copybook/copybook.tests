@@ -1,3 +1,6 @@
+import random
+import ../model/layouts
+
 fn refusal(source: Str) -> Text {
   _ = parse(source) catch e { return "{e.line}: {e.message}" }
   "accepted"
@@ -43,4 +46,10 @@ test "nothing that's read may move with a varying repeat" {
 
 test "a separate sign can't push a field past the largest size" {
   expect refusal("01 A PIC S9({Size.largest()}) LEADING SEPARATE.").ends_with("isn't supported")
+}
+
+test "a generated layout is accepted, and has the size of its fields" (seed: u64) {
+  var rng = random.new(seed)
+  layout = layouts.any_layout(edit rng)
+  expect parse(layout.copybook()).size == layout.size()
 }

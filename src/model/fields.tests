@@ -42,6 +42,11 @@ pub fn Form.clauses(self) -> Text {
   }
 }
 
+pub fn Form.size(self) -> Size {
+  var rng = random.new(0)
+  any_value(edit rng, self).bytes.size
+}
+
 pub fn any_value(edit rng: Rng, form: Form) -> Stored {
   match form {
     :text(size) if rng.chance(0.1) => {
