@@ -2,6 +2,8 @@ import codec
 import random
 import ./copybook/copybook
 import ./model/fields
+import ./model/layouts
+import ./model/samples { Blame }
 
 const ebcdic = charset.cp037()
 
@@ -80,6 +82,45 @@ test "each occurrence has its own type, which may come after the overlay" {
 test "a type field outside a repeat selects for every occurrence" {
   source = "05 K PIC 9. 05 G OCCURS 2. 10 A PIC X.\n*@WHEN K = 2\n10 B REDEFINES A PIC 9."
   expect lines(source, "f2 f7 f8").last() == "    B@2 8"
+}
+
+test "a type that only begins with a listed one is unknown" {
+  source = "05 K PIC XX. 05 A PIC X.\n*@WHEN K = 'A'\n05 B REDEFINES A PIC 9."
+  expect lines(source, "c140 f7").last() == "  B@2 7"
+  expect lines(source, "c1c2 f7").last() == " A@2 unknown_type@0"
+}
+
+test "a type field in nested repeats is read from its own occurrence" {
+  source = """
+    05 G OCCURS 2. 10 H OCCURS 2. 15 K PIC 9. 15 A PIC X.
+    *@WHEN K = 1
+    15 B REDEFINES A PIC 9.
+    """
+  expect lines(source, "f1f5 f2f6 f3f7 f1f8").filter_map(line => line.cut_text("     ").1) == [
+    "B@1 5",
+    "B@7 8",
+  ]
+}
+
+test "a type field and a count are found after an overlay that's longer than what it redefines" {
+  source = """
+    05 A PIC X.
+    *@WHEN K = 1
+    05 B REDEFINES A PIC 999.
+    05 G OCCURS 1.
+    *@WHEN J = 4
+    10 C PIC X.
+    *@WHEN J = 5
+    10 D REDEFINES C PIC XX.
+    10 J PIC 9.
+    05 K PIC 9.
+    *@WHEN L = 6
+    05 E. 10 L PIC 9.
+    05 N PIC 9. 05 F PIC 9 OCCURS 0 TO 3 DEPENDING ON N.
+    """
+  found = lines(source, "f3f3f3 c1c2 f5 f1 f6 f1 f7f8f9")
+  expect found.has("  B@0 333") and found.has(`    D@3 "AB"`) and found.has("   L@7 6")
+  expect found.last_items(2) == ["  F(1)@9 7", "  (unused)@10"]
 }
 
 test "each kind of record can have its own 01" {
@@ -187,5 +228,37 @@ test "any field shows the value that was stored, or else the first byte that was
     row = of_record(root, stored.bytes, ebcdic)[0]
     expect row.value(stored.bytes, ebcdic)?.shown() == stored.shown
     expect row.problem?.fault == stored.fault
+  }
+}
+
+// Returns the layout and the first difference, if the outline isn't the one that was written.
+fn mismatch(source: Str, root: Item, sample: samples.Sample) -> Text? {
+  actual = of_record(root, sample.bytes, ebcdic).map(row => samples.Line {
+    label: row.label(),
+    depth: row.depth,
+    start: row.span.start,
+    size: row.span.size,
+    shown: (row.value(sample.bytes, ebcdic) else row.type_value(sample.bytes, ebcdic))?.shown(),
+    blame: row.problem.map(problem => {
+      Blame { field: problem.field, offset: problem.offset(), reason: problem.fault.reason }
+    }),
+  })
+
+  if actual == sample.lines { return none }
+  var at = 0
+  while actual.get(at) == sample.lines.get(at) { at += 1 }
+  expected = sample.lines[at..].first_items(1)
+  "{source}{codec.hex(sample.bytes)}\nexpected {expected}\nfound {actual[at..].first_items(1)}"
+}
+
+test "in any layout, the overlays, values and offending bytes are those that were written" (
+  seed: u64,
+) {
+  var rng = random.new(seed)
+  layout = layouts.any_layout(edit rng)
+  source = layout.copybook()
+  root = copybook.parse(source)
+  for damage in [0.0, 0.05, 0.3] {
+    expect mismatch(source, root, samples.any_sample(edit rng, layout, damage)) is none
   }
 }

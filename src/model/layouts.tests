@@ -43,7 +43,7 @@ fn Maker.key(edit self) -> Entry {
 
 fn Maker.entry(edit self, keys: [Entry], depth: Size) -> Entry {
   if @rng.chance(0.08) { return @filler() }
-  if depth < max_depth and @rng.chance(0.35) { return @overlays(keys, depth) }
+  if depth <= max_depth and @rng.chance(0.35) { return @overlays(keys, depth) }
   @field_or_group(keys, depth)
 }
 
