@@ -262,3 +262,16 @@ test "in any layout, the overlays, values and offending bytes are those that wer
     expect mismatch(source, root, samples.any_sample(edit rng, layout, damage)) is none
   }
 }
+
+test "in any layout, a short record is read up to its end, and flagged there" (seed: u64) {
+  var rng = random.new(seed)
+  layout = layouts.any_layout(edit rng)
+  source = layout.copybook()
+  root = copybook.parse(source)
+  whole = samples.any_sample(edit rng, layout, 0.02)
+  for _ in 0..3 {
+    short = whole.cut_to(rng.below(whole.bytes.size))
+    expect mismatch(source, root, short) is none
+    expect short.lines.any(line => line.blame is not none)
+  }
+}

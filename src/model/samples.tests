@@ -5,7 +5,9 @@ import ../fault { Fault, Reason }
 import ./fields { Form, Stored, pick }
 import ./layouts { Entry, Occurs, Reading }
 
-pub data Sample { bytes: List<u8>, lines: List<Line> }
+// `needs` has an item for each line: the bytes that it can't be read without, if there are any.
+pub data Sample { bytes: List<u8>, lines: List<Line>, needs: List<Need?> }
+pub data Need { field: Text, end: Size }
 
 // What one row of the outline should say.
 pub data Line {
@@ -25,14 +27,38 @@ pub fn any_sample(edit rng: Rng, layout: Entry, damage: F64) -> Sample {
   var writer = Writer { rng: random.new(rng.next()), damage }
   writer.choose_keys(layout)
   writer.write(layout, 0)
-  Sample { bytes: writer.bytes, lines: writer.drafts.map(draft => writer.finished(draft)) }
+  Sample {
+    bytes: writer.bytes,
+    lines: writer.drafts.map(draft => writer.finished(draft)),
+    needs: writer.drafts.map(draft => writer.need_of(draft)),
+  }
+}
+
+// The same record in a file that ends after `size` of its bytes.
+pub fn Sample.cut_to(self, size: Size) -> Sample {
+  var short = Sample { bytes: @bytes[..size], lines: [], needs: [] }
+  var unread_depth: Size? = none  // Nothing is read below a line that's cut off.
+  for at, line in @lines {
+    if line.start > size or (unread_depth is some(depth) and line.depth > depth) { continue }
+    unread_depth = none
+    short.needs.push(@needs[at])
+    if @needs[at] is some(need) and need.end > size {
+      blame = Blame { field: need.field, offset: size, reason: :cut_off }
+      short.lines.push(Line { ..line, shown: none, blame })
+      unread_depth = line.depth
+    } else {
+      short.lines.push(line)
+    }
+  }
+
+  short
 }
 
 // One occurrence of a key. Its value is chosen first, since it may come after what it controls.
 data Key { name: Text, stored: Stored, code: Text, start: Size? = none }
 
 // `key` is the one that controls the line, and `reason` is set if its value wasn't one of use.
-data Draft { line: Line, key: Size? = none, reason: Reason? = none }
+data Draft { line: Line, key: Size? = none, reason: Reason? = none, need: Need? = none }
 
 data Writer {
   rng: Rng,
@@ -98,7 +124,7 @@ fn Writer.element(edit self, entry: Entry, line: Line) {
       @keys[key].start = line.start
       @field(entry.name, @keys[key].stored, line)
     }
-    :filler(_) => @noise(line)
+    :filler(_) => @noise(entry.name, line)
     :group(entries) => {
       @drafts.push(Draft { line })
       for inner in entries { @write(inner, line.depth + 1) }
@@ -109,7 +135,8 @@ fn Writer.element(edit self, entry: Entry, line: Line) {
 
 fn Writer.field(edit self, name: Str, stored: Stored, line: Line) {
   blame = stored.fault.map(found => blame_for(name, line.start, found))
-  @drafts.push(Draft { line: Line { ..line, shown: stored.shown, blame } })
+  need = Need { field: name, end: line.start + line.size }
+  @drafts.push(Draft { line: Line { ..line, shown: stored.shown, blame }, need })
   @bytes.extend(stored.bytes)
 }
 
@@ -117,15 +144,21 @@ fn blame_for(field: Str, start: Size, found: Fault) -> Blame {
   Blame { field, offset: start + found.at, reason: found.reason }
 }
 
-fn Writer.noise(edit self, line: Line) {
-  @drafts.push(Draft { line })
+fn Writer.noise(edit self, name: Str, line: Line) {
+  need = Need { field: name, end: line.start + line.size }
+  @drafts.push(Draft { line, need })
   @bytes.append(@rng.bytes(line.size))
 }
 
 fn Writer.fill_rest(edit self, parent: Line) {
   size = parent.start + parent.size - @bytes.size
   if size > 0 {
-    @noise(Line { label: "(unused)", depth: parent.depth + 1, start: @bytes.size, size })
+    @noise("(unused)", Line {
+      label: "(unused)",
+      depth: parent.depth + 1,
+      start: @bytes.size,
+      size,
+    })
   }
 }
 
@@ -180,4 +213,9 @@ fn Writer.finished(self, draft: Draft) -> Line {
   (some(at), some(reason)) = (draft.key, draft.reason) else return draft.line
   found = @keys[at].stored.fault else Fault { at: 0, reason }
   Line { ..draft.line, blame: blame_for(@keys[at].name, @key_start(at), found) }
+}
+
+fn Writer.need_of(self, draft: Draft) -> Need? {
+  at = draft.key else return draft.need
+  Need { field: @keys[at].name, end: @key_start(at) + @keys[at].stored.bytes.size }
 }
