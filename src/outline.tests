@@ -240,7 +240,8 @@ fn mismatch(source: Str, root: Item, sample: samples.Sample) -> Text? {
     size: row.span.size,
     shown: (row.value(sample.bytes, ebcdic) else row.type_value(sample.bytes, ebcdic))?.shown(),
     blame: row.problem.map(problem => {
-      Blame { field: problem.field, offset: problem.offset(), reason: problem.fault.reason }
+      raw = problem.span.bytes_in(sample.bytes)
+      Blame { field: problem.field, raw, offset: problem.offset(), reason: problem.fault.reason }
     }),
   })
 

@@ -7,7 +7,7 @@ import ./layouts { Entry, Occurs, Reading }
 
 // `needs` has an item for each line: the bytes that it can't be read without, if there are any.
 pub data Sample { bytes: List<u8>, lines: List<Line>, needs: List<Need?> }
-pub data Need { field: Text, end: Size }
+pub data Need { field: Text, start: Size, end: Size }
 
 // What one row of the outline should say.
 pub data Line {
@@ -19,8 +19,8 @@ pub data Line {
   blame: Blame? = none,
 }
 
-// The field that's at fault, and the record offset of its offending byte.
-pub data Blame { field: Text, offset: Size, reason: Reason }
+// The field that's at fault, its raw bytes, and the record offset of the offending one.
+pub data Blame { field: Text, raw: List<u8>, offset: Size, reason: Reason }
 
 // `damage` is the chance that each field is spoiled.
 pub fn any_sample(edit rng: Rng, layout: Entry, damage: F64) -> Sample {
@@ -43,7 +43,8 @@ pub fn Sample.cut_to(self, size: Size) -> Sample {
     unread_depth = none
     short.needs.push(@needs[at])
     if @needs[at] is some(need) and need.end > size {
-      blame = Blame { field: need.field, offset: size, reason: :cut_off }
+      raw = @bytes[min(need.start, size)..size]
+      blame = Blame { field: need.field, raw, offset: size, reason: :cut_off }
       short.lines.push(Line { ..line, shown: none, blame })
       unread_depth = line.depth
     } else {
@@ -134,18 +135,18 @@ fn Writer.element(edit self, entry: Entry, line: Line) {
 }
 
 fn Writer.field(edit self, name: Str, stored: Stored, line: Line) {
-  blame = stored.fault.map(found => blame_for(name, line.start, found))
-  need = Need { field: name, end: line.start + line.size }
+  blame = stored.fault.map(found => blame_for(name, stored, line.start, found))
+  need = Need { field: name, start: line.start, end: line.start + line.size }
   @drafts.push(Draft { line: Line { ..line, shown: stored.shown, blame }, need })
   @bytes.extend(stored.bytes)
 }
 
-fn blame_for(field: Str, start: Size, found: Fault) -> Blame {
-  Blame { field, offset: start + found.at, reason: found.reason }
+fn blame_for(field: Str, stored: Stored, start: Size, found: Fault) -> Blame {
+  Blame { field, raw: stored.bytes, offset: start + found.at, reason: found.reason }
 }
 
 fn Writer.noise(edit self, name: Str, line: Line) {
-  need = Need { field: name, end: line.start + line.size }
+  need = Need { field: name, start: line.start, end: line.start + line.size }
   @drafts.push(Draft { line, need })
   @bytes.append(@rng.bytes(line.size))
 }
@@ -212,10 +213,11 @@ fn Writer.key_start(self, key: Size) -> Size {
 fn Writer.finished(self, draft: Draft) -> Line {
   (some(at), some(reason)) = (draft.key, draft.reason) else return draft.line
   found = @keys[at].stored.fault else Fault { at: 0, reason }
-  Line { ..draft.line, blame: blame_for(@keys[at].name, @key_start(at), found) }
+  Line { ..draft.line, blame: blame_for(@keys[at].name, @keys[at].stored, @key_start(at), found) }
 }
 
 fn Writer.need_of(self, draft: Draft) -> Need? {
   at = draft.key else return draft.need
-  Need { field: @keys[at].name, end: @key_start(at) + @keys[at].stored.bytes.size }
+  start = @key_start(at)
+  Need { field: @keys[at].name, start, end: start + @keys[at].stored.bytes.size }
 }

@@ -1,0 +1,133 @@
+// Reads the screen for generated files, and compares it with what their writer stored.
+import codec
+import random
+import extra/term_ui as ui
+import ../app { App }
+import ../charset
+import ../copybook/copybook
+import ../dataset { Dataset }
+import ../model/layouts
+import ../model/samples { Line, Sample }
+import ./view
+
+const ebcdic = charset.cp037()
+
+// The raw bytes of any row then fit on a wide screen.
+const max_length = 60
+
+type Browser { file: Dataset, records: List<Sample>, app: App, session: ui.Session }
+
+// The file has three records, and half the time the last is short.
+fn Browser.new(seed: u64) -> Browser {
+  var rng = random.new(seed)
+  var layout = layouts.any_layout(edit rng)
+  while layout.size() > max_length { layout = layouts.any_layout(edit rng) }
+
+  var records = List<Sample>()
+  for _ in 0..3 { records.push(samples.any_sample(edit rng, layout, 0.1)) }
+  if layout.size() > 1 and rng.chance(0.5) {
+    records[2] = records[2].cut_to(rng.between(1, layout.size() - 1))
+  }
+
+  contents = records.flat_map(record => copy record.bytes)
+  file = Dataset.new(contents, copybook.parse(layout.copybook()), ebcdic)
+  Browser { file, records, app: App.new(), session: ui.Session.new((120, 20)) }
+}
+
+// Returns the screen's lines, without borders, and with one space between words.
+fn Browser.press(edit self, keys: Str) -> List<Text> {
+  @session.send_keys(keys, uses_alt: false)
+  frame = @session.render((edit provider) => with ui.View = edit provider {
+    view.show(edit @app, @file, "")
+  })
+
+  frame.text().lines().map(line => squeezed(line.replace("│", " ").replace("▾", " ")))
+}
+
+fn squeezed(text: Str) -> Text { text.words().list().join(" ") }
+fn hex(bytes: [u8]) -> Text { codec.hex(bytes).upper_ascii() }
+fn Browser.start(self, index: Size) -> Size { @records[..index].sum(record => record.bytes.size) }
+fn is_invalid(record: Sample) -> Bool { record.lines.any(line => line.blame is not none) }
+
+// The lines of the list of records, each of which begins with a number.
+fn listed(screen: [Text]) -> List<Text> {
+  screen.filter(line => line.words().first()?.to_int() is not none)
+}
+
+test "the list marks the invalid records, and the filter keeps just those" (seed: u64) {
+  var browser = Browser.new(seed)
+  all = listed(browser.press(""))
+  expect all.size == 3
+  for index, record in browser.records {
+    expect all[index].starts_with("{index + 1} {browser.start(index)}")
+    expect all[index].contains("✗") == is_invalid(record)
+  }
+
+  invalid = all.filter(line => line.contains("✗"))
+  expect listed(browser.press("f")) == if invalid.is_empty() { all } else { invalid }
+}
+
+fn value_cell(line: Line) -> Text {
+  shown = line.shown else ""
+  blame = line.blame else return squeezed(shown)
+  squeezed("✗ {blame.reason.title} X'{hex(blame.raw)}' {shown}")
+}
+
+test "each row shows its offset and size, and its value or its raw bytes" (seed: u64) {
+  var browser = Browser.new(seed)
+  index = Int(seed % 3)
+  browser.session = ui.Session.new((260, 20 + 2 * browser.records[index].lines.size))
+  screen = browser.press("g{index + 1}\r")
+  heading = screen.find("Field Offset Size Layout Value") else panic("the record isn't open")
+  for at, line in browser.records[index].lines {
+    row = screen[heading + 1 + at]
+    expect "{row} ".starts_with("{line.label} {line.start} {line.size} ")
+    expect " {row}".ends_with(" {value_cell(line)}".trim_end())
+    expect row.contains("✗") == (line.blame is not none)
+  }
+}
+
+// The line of the dump that has this byte of a record, up to the byte.
+fn dump_up_to(record: Sample, start: Size, offset: Size) -> Text {
+  first = offset - offset % 16
+  var text = (start + first).hex(8).upper_ascii()
+  for at in first..=offset {
+    is_blamed = record.lines.any(line => line.blame?.offset == at)
+    text.add(if not is_blamed { " " } else if at == first { " >" } else { ">" })
+    text.add(if at < record.bytes.size { hex(record.bytes[at..at + 1]) } else { "--" })
+  }
+
+  text
+}
+
+test "n goes to each problem in turn, and shows its byte and its offsets" (seed: u64) {
+  var browser = Browser.new(seed)
+  records = copy browser.records
+  _ = browser.press("\r")
+
+  // The first record opens at its first problem, if it has one.
+  var keys = if is_invalid(records[0]) { "" } else { "n" }
+  for index, record in records {
+    start = browser.start(index)
+    for blame in record.lines.filter_map(line => line.blame) {
+      screen = browser.press(replace(edit keys, "n"))
+      offset = blame.offset
+      byte = record.bytes.get(offset).map(found => "Byte 0x{hex([found])}") else "No byte"
+      in_file = "{start + offset} (0x{(start + offset).hex(2).upper_ascii()})"
+      expect screen.has("{byte} at record offset {offset}, file offset {in_file}")
+      expect screen.has("✗ {blame.field}: {blame.reason.message}")
+      expect screen.any(line => line.starts_with(dump_up_to(record, start, offset)))
+    }
+  }
+
+  expect browser.press("n").has("There's no later problem.")
+}
+
+test "o opens any byte of the file, whatever the records before it hold" (seed: u64, place: Size) {
+  var browser = Browser.new(seed)
+  contents = browser.records.flat_map(record => copy record.bytes)
+  offset = place % contents.size
+  byte = "Byte 0x{hex([contents[offset]])} at record offset {offset % browser.start(1)}"
+  screen = browser.press("fo{offset}\r")
+  expect screen.any(line => line.starts_with("{byte}, file offset {offset} "))
+}
