@@ -2,9 +2,20 @@
 import ./picture { Picture, Value, is_padded_form }
 import ./records { Length }
 
-pub data Item { name: Text, size: Length, shape: Shape }
+pub data Item { name: Text, size: Length, shape: Shape } where shape.fits(size)
 
 pub type Shape = field(Field) | filler | group(List<Item>) | repeat(Repeat) | choice(Choice)
+
+// An item's parts fill it exactly, except that an overlay may leave room.
+fn Shape.fits(self, size: Length) -> Bool {
+  match self {
+    :field(field) => field.picture.size() == size
+    :filler => true
+    :group(items) => items.sum(item => item.size) == size
+    :repeat(repeat) => repeat.element.size * repeat.max == size
+    :choice(choice) => choice.overlays.all(overlay => overlay.item.size <= size)
+  }
+}
 
 // `notation` is the picture as a COBOL programmer would write it.
 pub data Field { picture: Picture, notation: Text }

@@ -28,3 +28,13 @@ test "a numeric type is compared by its value" {
     )
   )
 }
+
+test "an item can't be larger or smaller than its parts" {
+  letter = Item { name: "A", size: 1, shape: :field(Field { picture: :text(1), notation: "X" }) }
+  shape = each(
+    Shape.field(Field { picture: :text(2), notation: "XX" }),
+    Shape.group([letter, letter]),
+    Shape.repeat(Repeat { element: Box.of(letter), min: 0, max: 2, counter: none }),
+  )
+  expect shape.fits(2) and not shape.fits(1) and not shape.fits(3)
+}
