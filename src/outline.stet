@@ -3,6 +3,7 @@ import ./charset { Charset }
 import ./fault { Fault, Reason }
 import ./layout { Choice, Field, Item, Reference, Repeat }
 import ./picture { Value }
+import ./reading { Source }
 
 // A stretch of a record. If the record is short, it may run past the end.
 pub data Span { start: Size, size: Size }
@@ -55,8 +56,23 @@ pub fn Row.type_value(self, record: [u8], chars: Charset) -> Value? {
   field.picture.value(span.bytes_in(record), chars)
 }
 
+// What the row says, in the terms of reading.stet.
+pub spec fn Row.line(self) -> reading.Line {
+  reading.Line {
+    name: @name.bytes,
+    start: @span.start,
+    size: @span.size,
+    picture: if @content is :field(field) { field.picture } else { none },
+    offender: if @problem is some(problem) { problem.span.start + problem.fault.at } else { none },
+  }
+}
+
+pub spec fn lines_of(rows: [Row]) -> [reading.Line] { rows.map(row => row.line()) }
+
 // A damaged field doesn't stop the reading. The outline of a short record stops where its bytes do.
 pub fn of_record(root: Item, record: [u8], chars: Charset) -> List<Row> {
+  claim lines_of(result) == reading.lines(root, 0, [0], Source { record, chars })
+
   var reader = Reader { record, chars }
   reader.add_item(root, 0, 0)
   reader.rows
@@ -70,8 +86,18 @@ data Reader {
   origins: List<Size> = [0],
 }
 
+spec fn Reader.source(self) -> Source { Source { record: @record, chars: @chars } }
+
+// Whether this is `before` with these lines added, and nothing else changed.
+spec fn Reader.adds(self, before: Reader, lines: [reading.Line]) -> Bool {
+  lines_of(@rows) == lines_of(before.rows) + lines
+    and @origins == before.origins
+    and @source() == before.source()
+}
+
 fn Reader.add_item(edit self, item: Item, start: Size, depth: Size, occurrence: Size? = none) {
   from item
+  claim @adds(old self, reading.lines(item, start, @origins, @source()))
 
   if start > @record.size { return }
   row = Row { name: item.name, occurrence, depth, span: Span { start, size: item.size } }
@@ -110,10 +136,20 @@ fn Reader.add_unread(edit self, row: Row) {
 
 fn Reader.add_group(edit self, row: Row, items: [Item]) {
   from row, items
+  claim @adds(
+    old self,
+    [row.line()] + reading.group_lines(items, items.size, row.span.start, @origins, @source()),
+  )
 
   @rows.push(row)
   var start = row.span.start
-  for item in items {
+  for at, item in items {
+    invariant start == row.span.start + items[..at].sum(each => each.size)
+    invariant @adds(
+      old self,
+      [row.line()] + reading.group_lines(items, at, row.span.start, @origins, @source()),
+    )
+
     @add_item(item, start, row.depth + 1)
     start += item.size
   }
@@ -121,6 +157,8 @@ fn Reader.add_group(edit self, row: Row, items: [Item]) {
 
 fn Reader.add_repeat(edit self, row: Row, repeat: Repeat) {
   from row, repeat
+  proved require row.problem is none and row.content is :group
+  claim @adds(old self, reading.repeated(row.line(), repeat, @origins, @source()))
 
   heading = Row { ..row, content: :repeat(repeat) }
   var count: Size = repeat.max
@@ -133,7 +171,13 @@ fn Reader.add_repeat(edit self, row: Row, repeat: Repeat) {
 
   @rows.push(heading)
   for index in 0..count {
+    invariant @adds(
+      old self,
+      [row.line()] + reading.repeat_lines(repeat, index, row.span.start, @origins, @source()),
+    )
+
     start = row.span.start + index * repeat.element.size
+    proof reading.nothing_is_past_the_end(repeat, index, count, row.span.start, @origins, @source())
     if start > @record.size { return }
     @origins.push(start)
     @add_item(repeat.element.value, start, row.depth + 1, index + 1)
@@ -145,6 +189,8 @@ fn Reader.add_repeat(edit self, row: Row, repeat: Repeat) {
 
 fn Reader.add_choice(edit self, row: Row, choice: Choice) {
   from row, choice
+  proved require row.problem is none and row.content is :group
+  claim @adds(old self, reading.chosen(row.line(), choice, @origins, @source()))
 
   heading = Row { ..row, content: :choice(choice.type_field, @span_of(choice.type_field)) }
   index = choice.select(@value_of(choice.type_field)) else {
@@ -160,6 +206,8 @@ fn Reader.add_choice(edit self, row: Row, choice: Choice) {
 
 // Adds what's left of `parent` after its first `used` bytes.
 fn Reader.add_unused(edit self, parent: Row, used: Size) {
+  claim @adds(old self, @source().unused(parent.line(), used))
+
   span = Span { start: parent.span.start + used, size: parent.span.size - used }
   if span.size == 0 or span.start > @record.size { return }
   @add_unread(Row { name: "(unused)", occurrence: none, depth: parent.depth + 1, span })
@@ -170,12 +218,15 @@ fn Reader.span_of(self, field: Reference) -> Span {
 }
 
 fn Reader.value_of(self, field: Reference) -> Value? {
+  claim result == @source().key(field, @origins)
+
   field.picture.value(@span_of(field).bytes_in(@record), @chars)
 }
 
 // The problem with a controlling field. It's `reason`, unless the field has no value at all.
 fn Reader.blame(self, field: Reference, reason: Reason) -> Problem {
   from field
+  claim result.span.start + result.fault.at == @source().blamed(field, @origins)
 
   whole = @span_of(field)
   span = Span { ..whole, start: min(whole.start, @record.size) }  // The file may end before it.

@@ -6,7 +6,9 @@ import ./fault { Fault, Reason }
 import ./packed
 
 pub data SignPlace { is_leading: Bool = false, is_separate: Bool = false }
+
 pub data Zoned { numeric: Numeric, sign: SignPlace = SignPlace {} }
+  where numeric.digits < Size.largest()  // This leaves room for a separate sign.
 
 // What the byte at some position is for, and what's reported if it isn't that.
 table Role     | reason: Reason {
