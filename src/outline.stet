@@ -20,7 +20,11 @@ pub fn Span.bytes_in(self, record: [u8]) -> [u8] {
 pub data Problem { field: Str, span: Span, fault: Fault }
 
 // The offset of the offending byte in its record.
-pub fn Problem.offset(self) -> Size { @span.start + @fault.at }
+pub fn Problem.offset(self) -> Size {
+  claim result == @span.start + @fault.at
+
+  @span.start + @fault.at
+}
 
 pub type Content =
   | field(read Field)
@@ -46,6 +50,10 @@ pub fn Row.label(self) -> Text {
 pub fn Row.landing_offset(self) -> Size { @problem?.offset() else @span.start }
 
 pub fn Row.value(self, record: [u8], chars: Charset) -> Value? {
+  claim if @content is :field(field) {
+    result == field.picture.value(Source { record, chars }.bytes_at(@span.start, @span.size), chars)
+  }
+
   :field(field) = @content else return none
   field.picture.value(@span.bytes_in(record), chars)
 }
@@ -73,8 +81,19 @@ pub spec fn lines_of(rows: [Row]) -> [reading.Line] { rows.map(row => row.line()
 pub fn of_record(root: Item, record: [u8], chars: Charset) -> List<Row> {
   claim lines_of(result) == reading.lines(root, 0, [0], Source { record, chars })
 
+  // A record that's missing bytes never passes for a sound one, whatever is read of it.
+  claim if record.size < root.size { result.any(row => row.problem is not none) }
+
+  // A field has a value or a problem, and never both.
+  claim every row in result {
+    if row.content is :field(_) and row.value(record, chars) returns value {
+      (value is none) == (row.problem is not none)
+    }
+  }
+
   var reader = Reader { record, chars }
   reader.add_item(root, 0, 0)
+  proof reading.short_is_flagged(root, 0, [0], Source { record, chars })
   reader.rows
 }
 

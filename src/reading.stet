@@ -1,5 +1,7 @@
 // What it means to read a record through a layout. None of this runs: the claims in outline.stet
 // say that the reader agrees with it.
+part reading_lemmas
+
 import ./charset { Charset }
 import ./layout { Choice, Item, Reference, Repeat }
 import ./picture { Picture, Value }
@@ -18,6 +20,8 @@ pub spec data Line {
 // The lines of an item that begins at `start`. `origins` has the start of the record, and then that
 // of each occurrence that the item is in, from the outside in.
 pub spec fn lines(item: Item, start: Int, origins: [Int], source: Source) -> [Line] {
+  claim blame_own_bytes(result, source)
+
   if start > source.record.size { return [] }
   heading = Line { name: item.name.bytes, start, size: item.size }
   match item.shape {
@@ -33,6 +37,8 @@ pub spec fn lines(item: Item, start: Int, origins: [Int], source: Source) -> [Li
 
 // Only the overlay that the type selects is read. If it selects none, the type field is blamed.
 pub spec fn chosen(heading: Line, choice: Choice, origins: [Int], source: Source) -> [Line] {
+  claim if heading.picture is none { blame_own_bytes(result, source) }
+
   index = choice.select(source.key(choice.type_field, origins))
     else return [Line { ..heading, offender: source.blamed(choice.type_field, origins) }]
   overlay = choice.overlays[index].item
@@ -41,6 +47,8 @@ pub spec fn chosen(heading: Line, choice: Choice, origins: [Int], source: Source
 
 // Only the occurrences in use are read. If the count is bad, it's blamed and none is.
 pub spec fn repeated(heading: Line, repeat: Repeat, origins: [Int], source: Source) -> [Line] {
+  claim if heading.picture is none { blame_own_bytes(result, source) }
+
   var count: Int = repeat.max
   if repeat.counter is some(counter) {
     count = repeat.count_for(source.key(counter, origins))
@@ -60,6 +68,8 @@ pub spec fn group_lines(
   origins: [Int],
   source: Source,
 ) -> [Line] {
+  claim blame_own_bytes(result, source)
+
   if count <= 0 or count > items.size { return [] }
   before = items[..count - 1].sum(item => item.size)
   group_lines(items, count - 1, start, origins, source)
@@ -74,6 +84,8 @@ pub spec fn repeat_lines(
   origins: [Int],
   source: Source,
 ) -> [Line] {
+  claim blame_own_bytes(result, source)
+
   if count <= 0 { return [] }
   origin = start + (count - 1) * repeat.element.size
   repeat_lines(repeat, count - 1, start, origins, source)
@@ -81,7 +93,7 @@ pub spec fn repeat_lines(
 }
 
 // As many of these bytes as the record has.
-spec fn Source.bytes_at(self, start: Int, size: Int) -> [u8] {
+pub spec fn Source.bytes_at(self, start: Int, size: Int) -> [u8] {
   @record[start.clamp(0, @record.size)..(start + size).clamp(0, @record.size)]
 }
 
@@ -116,23 +128,11 @@ pub spec fn Source.unused(self, parent: Line, used: Int) -> [Line] {
   if rest.size <= 0 or rest.start > @record.size { [] } else { [@unread(rest)] }
 }
 
-// Once an occurrence begins past the end of the record, it and those after it add no lines.
-pub proof fn nothing_is_past_the_end(
-  repeat: Repeat,
-  index: Int,
-  count: Int,
-  start: Int,
-  origins: [Int],
-  source: Source,
-) {
-  require 0 <= index <= count
-  claim if start + index * repeat.element.size > source.record.size {
-    start + count * repeat.element.size > source.record.size
-      and repeat_lines(repeat, count, start, origins, source)
-        == repeat_lines(repeat, index, start, origins, source)
-  }
-
-  if index < count {
-    nothing_is_past_the_end(repeat, index, count - 1, start, origins, source)
+// Each field is judged by its own bytes alone.
+spec fn blame_own_bytes(found: [Line], source: Source) -> Bool {
+  every line in found {
+    if line.picture is some(picture) {
+      line.size == picture.size() and line.offender == source.offender(picture, line.start)
+    }
   }
 }
