@@ -26,23 +26,47 @@ pub type App {
   pub notice: Text = "",
 }
 
-pub fn App.new() -> App { App {} }
+// The current record is in the file, and the filter doesn't hide it.
+pub spec fn App.is_in(self, file: Dataset) -> Bool {
+  @record < file.records.count() and (not @is_filtered or file.invalid.has(@record))
+}
+
+// The records that the list has, from top to bottom.
+spec fn App.listed(self, file: Dataset) -> [Int] {
+  if @is_filtered { file.invalid } else { range_list(0, file.records.count()) }
+}
+
+pub fn App.new() -> App {
+  claim result.record == 0 and not result.is_filtered
+
+  App {}
+}
 
 // How many records the list has, given the filter.
 pub fn App.list_size(self, file: Dataset) -> Size {
+  claim result == @listed(file).size
+
   if @is_filtered { file.invalid.size } else { file.records.count() }
 }
 
 pub fn App.record_at(self, file: Dataset, position: Size) -> Size {
+  require position < @list_size(file)
+  claim result == @listed(file)[position]
+
   if @is_filtered { file.invalid[position] } else { position }
 }
 
 // Where the current record is in the list.
 pub fn App.position(self, file: Dataset) -> Size {
+  claim if @is_in(file) { @listed(file).get(result) == @record }
+
   if @is_filtered { file.invalid_before(@record) } else { @record }
 }
 
 pub fn App.select(edit self, file: Dataset, position: Size) {
+  require position < @list_size(file)
+  claim @is_filtered == old @is_filtered and @record == @listed(file)[position] and @is_in(file)
+
   @move_to(file, @record_at(file, position))
 }
 
@@ -72,6 +96,8 @@ pub fn App.back(edit self) {
 
 // Moves to the record that's next to this one in the list.
 pub fn App.step(edit self, file: Dataset, direction: Direction) {
+  claim if (old self).is_in(file) { @is_in(file) }
+
   position = @position(file) + direction.step
   if 0 <= position < @list_size(file) {
     @select(file, position)
@@ -82,6 +108,13 @@ pub fn App.step(edit self, file: Dataset, direction: Direction) {
 
 // Moves to the next problem in the open record, or else to the next invalid record.
 pub fn App.seek_problem(edit self, file: Dataset, direction: Direction) {
+  claim if (old self).is_in(file) { @is_in(file) }
+
+  // No invalid record is passed over.
+  claim every index in file.invalid {
+    not min(old @record, @record) < index < max(old @record, @record)
+  }
+
   if @cursor?.row is some(current) and @seek_in_record(file, current, direction) { return }
 
   position = match direction {
@@ -118,6 +151,9 @@ fn App.seek_in_record(edit self, file: Dataset, start: Size, direction: Directio
 }
 
 pub fn App.toggle_filter(edit self, file: Dataset) {
+  claim if (old self).is_in(file) { @is_in(file) }
+  claim if not file.invalid.is_empty() { @is_filtered != old @is_filtered }
+
   if file.invalid.is_empty() {
     @notice = "No record is invalid."
     return
@@ -130,6 +166,23 @@ pub fn App.toggle_filter(edit self, file: Dataset) {
 // Opens a record by its number, or a byte by its offset in the file. A failed batch gives one of
 // those.
 pub fn App.go_to(edit self, file: Dataset, target: Target, typed: Str) {
+  claim if (old self).is_in(file) { @is_in(file) }
+
+  // Any record can be opened, and so can any byte of the file.
+  claim if target is :record
+      and parse_number(typed) is some(number)
+      and 1 <= number <= file.records.count() {
+    @record == number - 1 and @cursor is not none
+  }
+
+  claim if target is :offset
+      and parse_number(typed) is some(offset)
+      and offset < file.records.bytes.size {
+    @cursor?.byte is some(byte)
+      and byte < file.records.length
+      and @record * file.records.length + byte == offset
+  }
+
   length = file.records.length
   match (target, parse_number(typed)) {
     (:record, some(number)) if 1 <= number <= file.records.count() => @jump(file, number - 1)

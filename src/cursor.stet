@@ -11,6 +11,10 @@ pub type Cursor {
 
 // A record opens at its first problem.
 pub fn Cursor.new(rows: [Row]) -> Cursor {
+  claim every at, row in rows {
+    if row.problem is not none { result.row <= at and rows[result.row].problem is not none }
+  }
+
   Cursor { row: rows.find_where(row => row.problem is not none) else 0 }
 }
 
@@ -41,12 +45,20 @@ pub fn Cursor.toggle_fold(edit self, rows: [Row]) {
 
 // Goes from a group to its first field, or from a field to its offending byte or else its first.
 pub fn Cursor.descend(edit self, rows: [Row]) {
+  claim if old @byte is none
+      and not has_children(rows, old @row)
+      and rows[old @row].problem is some(problem) {
+    @byte == problem.offset()
+  }
+
   if @byte is not none { return }
   if has_children(rows, @row) { return @move_to(rows, @row + 1) }
   @move_to_byte(rows, rows[@row].landing_offset())
 }
 
 pub fn Cursor.move_to_byte(edit self, rows: [Row], offset: Size) {
+  claim @byte == offset and rows[@row].span.has(offset)
+
   owner =
     rows.find_last_where(row => row.span.has(offset)) else panic("the first row has every byte")
   @move_to(rows, owner)

@@ -3,46 +3,67 @@ import parallel
 import ./charset { Charset }
 import ./layout { Item }
 import ./outline { Row }
+import ./reading { Source }
 import ./records { Records }
 
 pub type Dataset {
   pub readonly records: Records,
   pub readonly chars: Charset,
-  pub readonly invalid: List<Size> = [],
+  pub readonly invalid: List<Size>,
   root: Item,
+}
+  claim @records.length == @root.size
+  claim lists_the_invalid(@invalid, @records, @root, @chars)
+
+// Every record that has a problem is listed, once and in order, and no other.
+spec fn lists_the_invalid(invalid: [Size], records: Records, root: Item, chars: Charset) -> Bool {
+  (every index in 0..records.count() {
+    invalid.has(index) == reading.is_flagged(record_lines(records.get(index), root, chars))
+  })
+    and (every index in invalid { index < records.count() })
+    and every at in 0..invalid.size {
+      every before in 0..at { invalid[before] < invalid[at] }
+    }
+}
+
+spec fn record_lines(record: [u8], root: Item, chars: Charset) -> [reading.Line] {
+  reading.lines(root, 0, [0], Source { record, chars })
 }
 
 pub fn Dataset.new(take bytes: List<u8>, take root: Item, chars: Charset) -> Dataset {
-  claim result.records.bytes == old bytes and result.records.length == old root.size
-  claim every index in 0..result.records.count() {
-    result.invalid.has(index) == result.is_invalid(index)
-  }
+  claim result.records.bytes == old bytes and result.root == old root and result.chars == chars
 
-  var file = Dataset { records: Records { bytes, length: root.size }, root, chars }
-  file.invalid = file.find_invalid()
-  file
+  all = Records { bytes, length: root.size }
+  invalid = find_invalid(all, root, chars)
+  Dataset { records: all, chars, invalid, root }
 }
 
 // The reader is given this record's bytes alone, so no other record can affect it.
 pub fn Dataset.rows(self, index: Size) -> List<Row> {
   require index < @records.count()
+  claim outline.lines_of(result) == record_lines(@records.get(index), @root, @chars)
 
   outline.of_record(@root, @records.get(index), @chars)
 }
 
 pub fn Dataset.is_invalid(self, index: Size) -> Bool {
   require index < @records.count()
+  claim result == @invalid.has(index)
+  claim if @records.get(index).size < @records.length { result }
 
-  @rows(index).any(row => row.problem is not none)
+  has_problem(@records.get(index), @root, @chars)
 }
 
-fn Dataset.find_invalid(self) -> List<Size> {
-  // Every record that has a problem is listed, once and in order, and no other.
-  claim every index in 0..@records.count() { result.has(index) == @is_invalid(index) }
-  claim every index in result { index < @records.count() }
-  claim every at in 1..result.size { result[at - 1] < result[at] }
+fn has_problem(record: [u8], root: Item, chars: Charset) -> Bool {
+  claim result == reading.is_flagged(record_lines(record, root, chars))
 
-  verdicts = parallel.filled_by(@records.count(), index => @is_invalid(index))
+  outline.of_record(root, record, chars).any(row => row.problem is not none)
+}
+
+fn find_invalid(all: Records, root: Item, chars: Charset) -> List<Size> {
+  claim lists_the_invalid(result, all, root, chars)
+
+  verdicts = parallel.filled_by(all.count(), index => has_problem(all.get(index), root, chars))
   var invalid = List<Size>()
   for index, is_invalid in verdicts {
     if is_invalid { invalid.push(index) }
@@ -53,5 +74,8 @@ fn Dataset.find_invalid(self) -> List<Size> {
 
 // How many invalid records come before this record.
 pub fn Dataset.invalid_before(self, index: Int) -> Size {
+  claim result <= @invalid.size
+  claim every at, other in @invalid { (at < result) == (other < index) }
+
   @invalid.partition_point(other => other < index)
 }
