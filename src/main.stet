@@ -14,6 +14,9 @@ import ./dataset { Dataset }
 import ./mistake { Mistake }
 import ./view/view
 
+// The operator's files are never changed.
+claim never uses files except [io.read]
+
 // Browses the fixed-length records in DATA through LAYOUT, which is a COBOL copybook.
 data Options {
   layout: cli.File,

@@ -61,3 +61,22 @@ test "a missing file is named" {
   Env.arguments = ["policy.cpy", "absent.dat"]
   expect main() == 1 and Log.lines == [`recview: "absent.dat": no such file or folder`]
 }
+
+test "browsing leaves every file as it was" {
+  run_as_written()
+  before = copy Fs.files
+  Stdin.after(1s, "\r\rfnq")
+  expect main() == 0 and Fs.files == before
+}
+
+test "every byte of the file is read, even one that looks like the end of a line or a file" {
+  run_as_written()
+  Fs.files["policies.dat"] = [0xef, 0xbb, 0xbf, 0x0d, 0x0a, 0x20, 0x1a]
+  Stdin.after(1s, "q")
+  expect main() == 0 and Stdout.out.contains("4 records of 2 bytes")
+}
+
+test "a wrong command line exits with 2" {
+  Env.arguments = ["policy.cpy"]
+  expect main() == 2
+}
