@@ -2,6 +2,22 @@ test "the built-in table is EBCDIC" {
   expect cp037().decode([0xd1, 0x96, 0xa2, 0x51, 0x40, 0xf7]) == "José 7"
 }
 
+// These are from Python's cp037 codec, and not from tables/cp037.txt.
+test "the built-in table has all of code page 037, and no control code" {
+  printable: List<Text> = [
+    " \u{a0}âäàáãåçñ¢.<(+|&éêëèíîïìß!$*);¬",
+    "-/ÂÄÀÁÃÅÇÑ¦,%_>?øÉÊËÈÍÎÏÌ`:#@'=\"",
+    "Øabcdefghi«»ðýþ±°jklmnopqrªºæ¸Æ¤",
+    "µ~stuvwxyz¡¿ÐÝÞ®^£¥·©§¶¼½¾[]¯¨´×",
+    "\{ABCDEFGHI\u{ad}ôöòóõ}JKLMNOPQR¹ûüùúÿ",
+    "\\÷STUVWXYZ²ÔÖÒÓÕ0123456789³ÛÜÙÚ",
+  ]
+  chars = cp037()
+  expect chars.decode(List.filled_by(0xff - 0x40, at => u8(0x40 + at))) == printable.join("")
+  for byte in 0..0x40 { expect chars.char(u8(byte)) is none }
+  expect chars.char(0xff) is none
+}
+
 test "a supplied table decides what each byte means" {
   greek = parse("# Greek\r\n\r\n0xC1\t0x03A9\t#OMEGA\r\n0xc2 0x41\r\n")
   expect greek.decode([0xc2, 0xc1]) == "AΩ"

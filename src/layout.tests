@@ -38,3 +38,13 @@ test "an item can't be larger or smaller than its parts" {
   )
   expect shape.fits(2) and not shape.fits(1) and not shape.fits(3)
 }
+
+test "an overlay may be smaller than its room, but not larger" {
+  overlays = List.filled_by(2, at => {
+    Overlay { codes: [], item: Item { name: "FILLER", size: at + 1, shape: :filler } }
+  })
+
+  type_field = Reference { name: "K", picture: :text(1), repeats: 0, offset: 0 }
+  shape = Shape.choice(Choice { type_field, overlays })
+  expect shape.fits(2) and shape.fits(3) and not shape.fits(1)
+}

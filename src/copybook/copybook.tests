@@ -40,6 +40,7 @@ test "nothing that's read may move with a varying repeat" {
   varying = "10 A PIC X OCCURS 0 TO 3 DEPENDING ON N."
   expect refusal("05 N PIC 9. 05 G. {varying} 05 FILLER PIC X.") == "accepted"
   expect refusal("05 N PIC 9. 05 G. {varying}\n05 Z PIC X.").starts_with("2: Z follows a DEPENDING")
+  expect refusal("05 N PIC 9. 05 G. 10 B PIC X. {varying}\n05 Z PIC X.").starts_with("2: Z follows")
   expect refusal("05 N PIC 9. 05 G OCCURS 2. {varying}").starts_with("1: G repeats")
   expect refusal("05 N PIC X. 05 G. {varying}") == "1: A depends on N, which isn't a whole number"
 }
@@ -52,4 +53,12 @@ test "a generated layout is accepted, and has the size of its fields" (seed: u64
   var rng = random.new(seed)
   layout = layouts.any_layout(edit rng)
   expect parse(layout.copybook()).size == layout.size()
+}
+
+test "a field in one overlay can't control anything in another, or after them" {
+  first =
+    "05 K PIC 9.\n*@WHEN K = 1\n05 A. 10 N PIC 9.\n*@WHEN K = 2\n05 B REDEFINES A. 10 C PIC X."
+  level = each(10, 5)
+  expect refusal("{first}\n{level} D PIC X OCCURS 0 TO 2 DEPENDING ON N.")
+    == "6: N isn't a field, or is in another repeat or overlay"
 }

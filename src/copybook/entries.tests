@@ -23,6 +23,29 @@ test "a SIGN clause gives the sign's place" {
   expect entries_of("05 A PIC S9 TRAILING.")[0].sign == SignPlace {}
 }
 
+test "each spelling of a usage is known" {
+  (usage, spellings) = each(
+    (Usage.display, "DISPLAY"),
+    (Usage.packed, "COMP-3 COMPUTATIONAL-3 PACKED-DECIMAL"),
+    (Usage.binary, "BINARY COMP COMP-4 COMP-5 COMPUTATIONAL COMPUTATIONAL-4 COMPUTATIONAL-5"),
+  )
+  for spelling in spellings.words() { expect entries_of("05 PIC 9 {spelling}.")[0].usage == usage }
+}
+
+test "a usage that would be misread is refused" {
+  usages = "COMP-1 COMP-2 COMPUTATIONAL-1 COMPUTATIONAL-2 SYNC SYNCHRONIZED INDEX POINTER NATIONAL"
+  for usage in usages.words() {
+    expect entries_of("05 {usage} PIC 9.") fails Mistake { line: 1, .. }
+  }
+}
+
+test "a count's range may be one number, and starts at 0 without TO" {
+  expect entries_of("05 A OCCURS 2 TO 2 DEPENDING N.")[0].occurs
+    == Occurs { min: 2, max: 2, depending_on: "N" }
+  expect entries_of("05 A OCCURS 2 DEPENDING ON N.")[0].occurs
+    == Occurs { min: 0, max: 2, depending_on: "N" }
+}
+
 test "what doesn't affect the bytes is skipped" {
   extra = each(
     "VALUE IS ALL '*'",
@@ -45,6 +68,11 @@ test "an entry that might shift the fields is refused at its line" {
     "05 COMP-2.",
     "05 B PIC 9 COMP COMP-3.",
     "05 B PIC X OCCURS 0.",
+    "05 B PIC X OCCURS 1 TO 2.",
+    "05 B PIC X OCCURS 3 TO 2 DEPENDING ON A.",
+    "05 B PIC X OCCURS N.",
+    "05\nB\nPIC 'X'.",
+    "05\nB PIC X",
     "77 B PIC X.",
   )
   expect entries_of("01 A.\n{second}") fails Mistake { line: 2, .. }

@@ -14,6 +14,19 @@ test "free format has no margins" {
   expect kinds("* note\n01 {" ".repeat(90)}A. *> note") == [:word("01"), :word("A"), :period]
 }
 
+test "a level number in column 7 or before makes it free format" {
+  expect kinds("{" ".repeat(each(0..=6))}01 A") == [:word("01"), :word("A")]
+}
+
+test "a card ends at column 72, and may have spaces past column 80" {
+  expect kinds("{"A".pad_start(72)}B{" ".repeat(20)}") == [:word("A")]
+}
+
+test "a comment among cards may start in any column" {
+  expect kinds("       01 A\n{" ".repeat(each(0..=8))}* 05 NOT-A-FIELD")
+    == [:word("01"), :word("A")]
+}
+
 test "a period ends an entry only outside a picture or a literal" {
   expect kinds("01 9,999.99, 'IT''S. '.")
     == [:word("01"), :word("9,999.99"), :literal("IT'S. "), :period]
