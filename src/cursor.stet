@@ -57,7 +57,7 @@ pub fn Cursor.descend(edit self, rows: [Row]) {
 }
 
 pub fn Cursor.move_to_byte(edit self, rows: [Row], offset: Size) {
-  claim @byte == offset and rows[@row].span.has(offset)
+  claim @byte == offset and 0 <= offset - rows[@row].span.start < rows[@row].span.size
 
   owner =
     rows.find_last_where(row => row.span.has(offset)) else panic("the first row has every byte")

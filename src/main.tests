@@ -52,6 +52,13 @@ test "--table supplies the characters" {
   expect main() == 0 and Stdout.out.contains(`"ΑΩ"`)
 }
 
+test "a layout's Ctrl-Z may be followed by a line ending" {
+  run_as_written()
+  Fs.files["policy.cpy"] = copy "01 NAME PIC XX.\r\n\x1a\r\n".bytes
+  Stdin.after(1s, "q")
+  expect main() == 0
+}
+
 test "a bad layout is refused with its file and line" {
   Fs.files["policy.cpy"] = copy "01 POLICY.\n05 RATE COMP-2.".bytes
   expect main() == 1 and Log.lines == ["recview: policy.cpy:2: COMP-2 isn't supported"]

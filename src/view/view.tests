@@ -4,14 +4,18 @@ import ../charset
 import ../copybook/copybook
 import ../sample
 
+const up = "\x1b[A"
 const down = "\x1b[B"
 const right = "\x1b[C"
 const left = "\x1b[D"
 const escape = "\x1b"
+const home = "\x1b[H"
 const end = "\x1b[F"
+const page_up = "\x1b[5~"
+const page_down = "\x1b[6~"
 
-fn frame_after(keys: Str, file: Dataset) -> Frame {
-  var app = App.new(), session = ui.Session.new((80, 24))
+fn frame_after(keys: Str, file: Dataset, width: Size = 80) -> Frame {
+  var app = App.new(), session = ui.Session.new((width, 24))
   session.send_keys(keys, uses_alt: false)
   session.render((edit provider) => with ui.View = edit provider { show(edit app, file, "sample") })
 }
@@ -19,6 +23,10 @@ fn frame_after(keys: Str, file: Dataset) -> Frame {
 // The screen's words, with one space between each.
 fn screen_after(keys: Str, contents: [u8] = sample.bytes) -> Text {
   frame_after(keys, sample.with_bytes(contents)).text().words().list().join(" ")
+}
+
+fn file_of(source: Str, contents: [u8]) -> Dataset {
+  Dataset.new(contents, copybook.parse(source), charset.cp037())
 }
 
 fn selection_after(keys: Str) -> Text {
@@ -42,6 +50,7 @@ test "the filter lists just the invalid records" {
 test "turning the filter on or off keeps the place" {
   expect selection_after("{down.repeat(5)}f").starts_with("9 ")
   expect selection_after("f{down}f{down}").starts_with("10 ")
+  expect screen_after("f\r\r{left}f").contains("Byte 0x00 at record offset 34")
   expect screen_after("{end}f", sample.bytes[..10 * 128]).contains("Invalid records: 2 of 2")
 }
 
@@ -73,11 +82,19 @@ test "a folded group still shows that it holds a problem" {
   expect selection_after("f]]]\r{left} {right}").starts_with("CLAIM-DATE 97 ")
 }
 
+test "a sound record or group isn't marked" {
+  screen = screen_after("\r ")
+  expect screen.contains("Record 1 of 40") and screen.contains("▸ POLICY")
+  expect not screen.contains(each("✗", "· invalid", "· only"))
+  expect not selection_after("f\r{up}{up}{up} ").contains("✗")
+}
+
 test "Escape and Left lead back to the list, at the record that was open" {
   expect selection_after("f\r]{each(escape, left + left)}").starts_with("9 1024 ")
 }
 
 test "stepping stops at the ends of the list" {
+  expect screen_after("f\r][").contains("Record 4 of 40")
   expect screen_after("f\r[").contains("There's no earlier record in the list.")
   expect screen_after("{end}\r]").contains("Record 40 of 40 · invalid · only 50 of 128 bytes")
 }
@@ -109,6 +126,30 @@ test "the arrows move among the bytes, and the field follows" {
   expect selection_after("f\r\r{down}{escape}{down}").starts_with("▾ COVER ")
 }
 
+test "the keys reach each end of a record's bytes, and stop there" {
+  file = file_of("01 A PIC X(600).", List.filled(1200, u8(0xc1)))
+  (keys, offset) = each(
+    (copy right, 301),
+    (copy up, 284),
+    (copy down, 316),
+    (copy page_up, 44),
+    (copy page_down, 556),
+    (page_up + page_up, 0),
+    (page_down + page_down, 599),
+    (home + left + up, 0),
+    (end + right + down, 599),
+  )
+  expect frame_after("o900\r{keys}", file)
+    .text()
+    .contains("record offset {offset}, file offset {600 + offset} ")
+}
+
+test "a long damaged field's bytes are marked as cut, and the rest can be reached" {
+  file = file_of("01 A PIC X(65).", concat([[0xc1; 64], [0x05]]))
+  screen = frame_after("\r", file, 300).text()
+  expect screen.contains("X'{"C1".repeat(64)}…") and screen.contains("00000040 >05")
+}
+
 test "n and p visit every problem in order, within and across records" {
   var contents = copy sample.bytes
   contents[3 * 128 + 40] = 0x40
@@ -123,13 +164,23 @@ test "n and p say when there are no more problems" {
   expect screen_after("{end}\rn").contains("There's no later problem.")
 }
 
+test "p goes back past a sound record, to one whose only row is bad" {
+  file = file_of("01 A PIC 9.", [0x40, 0xf1, 0x41])
+  expect frame_after("g3\rp", file).text().contains("Byte 0x40 at record offset 0, file offset 0")
+}
+
+test "a question that's canceled goes nowhere" {
+  expect screen_after("{each("g", "o")}9{escape}").contains("All records: 1 of 40")
+}
+
 test "g opens a record, and turns off a filter that would hide it" {
   expect screen_after("fg9\r{escape}").contains("Invalid records: 2 of 7")
   expect screen_after("fg10\r{escape}").contains("All records: 10 of 40")
 }
 
 test "o goes to a byte of the file" {
-  expect screen_after("o{each("419", "0x1A3")}\r").contains("Byte 0x4F at record offset 35,")
+  expect screen_after("o{each("419", " 419 ", "0x1A3")}\r")
+    .contains("Byte 0x4F at record offset 35,")
 }
 
 test "a place that isn't in the file is refused" {
@@ -167,4 +218,16 @@ test "long names leave room for values, and the selected amount is shown in full
   file = Dataset.new(concat([[0x12; 15], [0x3d], [0xf7; 11]]), root, charset.cp037())
   screen = frame_after("\r\r", file).text()
   expect screen.contains("777777777.77") and screen.contains("-12121212121212121212121212121.23")
+}
+
+test "an amount that has no room ends in an ellipsis, and never looks like a smaller one" {
+  field = concat([[0x77; 15], [0x7d]])
+  file = file_of("05 A PIC S9(29)V99 COMP-3. 05 B PIC S9(29)V99 COMP-3.", field + field)
+  keys = each("", "\r{down}")
+  for width in 20..120 {
+    screen = frame_after(keys, file, width).text().replace("│", " ")
+    amounts = screen.words().filter(word => word.starts_with("-7"))
+    expect amounts.all(word => word == "-{"7".repeat(29)}.77" or word.ends_with("…"))
+    expect width < 60 or amounts.size >= 2
+  }
 }
