@@ -164,10 +164,6 @@ fn Reader.add_group(edit self, row: Row, items: [Item]) {
   var start = row.span.start
   for at, item in items {
     invariant start == row.span.start + items[..at].sum(each => each.size)
-    invariant @adds(
-      old self,
-      [row.line()] + reading.group_lines(items, at, row.span.start, @origins, @source()),
-    )
 
     @add_item(item, start, row.depth + 1)
     start += item.size

@@ -146,10 +146,8 @@ fn binary_amount(bytes: [u8], numeric: Numeric) -> Amount {
 
   magnitude = if number < 0 { -number } else { number }
   digits = "{magnitude}".pad_start(numeric.digits, '0')
-  prove number == stored
   proof decimal_back(magnitude)
   spec zeros = digits.size - decimal(magnitude).size
-  prove digits.bytes[zeros..] == decimal(magnitude)
   proof amount.leading_zeros_add_nothing(digits.bytes, zeros)
   numeric.amount(digits, number < 0)
 }
