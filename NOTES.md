@@ -16,6 +16,7 @@
 - A text byte is invalid if the table has no printable character for it. A text field that's all 0x00 or all 0xFF is valid, and is shown as LOW-VALUES or HIGH-VALUES. A packed or zoned field of those, or of spaces, is invalid.
 - The signs A, C, E and F are plus, and B and D are minus. A minus in an unsigned packed field is invalid, and so is anything but a digit in an unsigned zoned field.
 - A signed amount always shows + or -, even for a stored minus zero. An unsigned one shows neither.
+- An amount that the screen has no room for ends in an ellipsis.
 - A packed field with an even number of digits is invalid unless its first half-byte is 0.
 - Zoned digits are read through the character table. A sign that shares a digit's byte is read from its high half, as in EBCDIC.
 - Any bytes are valid in a binary field. It's shown in full, even beyond its picture's digits.
@@ -25,6 +26,6 @@
 - A rule is read to the end of its line, even past column 72. It's refused if it repeats a type, or if more than one field in reach has the name that it gives.
 - A damaged or out-of-range DEPENDING ON count makes the record invalid, and no occurrence is read. Without `TO`, the least count is 0.
 - Only FILLER may follow a DEPENDING ON in its record or overlay, and it can't be in a repeated group unless it's in an overlay there. Other layouts are refused, since compilers disagree on their offsets.
-- Bytes left over at the end of the file are one short, invalid record. Its outline stops where its bytes do, and a field that's cut off is reported as that, whatever its other bytes hold.
+- Bytes left over at the end of the file are one short, invalid record. Its outline stops where its bytes do, and a field that's cut off is reported as that, whatever its other bytes hold. If that field is a type or a count, what it controls isn't read.
 - The filter stays off if no record is invalid. Going to a valid record by its number or an offset turns it off.
 - The exit code is 0 after `q`, 130 after Ctrl-C, 1 if a file or the terminal can't be used, and 2 for a wrong command line.
