@@ -62,3 +62,21 @@ test "a field in one overlay can't control anything in another, or after them" {
   expect refusal("{first}\n{level} D PIC X OCCURS 0 TO 2 DEPENDING ON N.")
     == "6: N isn't a field, or is in another repeat or overlay"
 }
+
+// Each line gets its sequence number in columns 73 to 80.
+fn numbered(cards: [Str]) -> Text {
+  var source = ""
+  for at, card in cards {
+    source.add("{card.pad_end(72)}{(10 * at + 10).zero_pad(8)}\n")
+  }
+
+  source
+}
+
+test "a card's sequence number isn't one of its rule's types" {
+  rule = each("*@WHEN N = 1", "*@WHEN K = 'A'", "*@ALWAYS")
+  fields = "05 N PIC 99. 05 K PIC X. 05 A PIC X."
+  overlay = "05 B REDEFINES A PIC 9."
+  expect parse(numbered(["       {fields}", "      {rule}", "       {overlay}"]))
+    == parse("{fields}\n{rule}\n{overlay}")
+}
