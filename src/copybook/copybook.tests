@@ -1,4 +1,5 @@
 import random
+import ../model/decks
 import ../model/layouts
 
 fn refusal(source: Str) -> Text {
@@ -79,4 +80,17 @@ test "a card's sequence number isn't one of its rule's types" {
   overlay = "05 B REDEFINES A PIC 9."
   expect parse(numbered(["       {fields}", "      {rule}", "       {overlay}"]))
     == parse("{fields}\n{rule}\n{overlay}")
+}
+
+test "a layout is the same on any cards, or is refused if they could be meant another way" (
+  seed: u64,
+) {
+  var rng = random.new(seed)
+  source = layouts.any_layout(edit rng).copybook()
+  for _ in 0..5 {
+    deck = decks.any_deck(edit rng, source)
+    if deck.is_doubtful and refusal(deck.text) != "accepted" { continue }
+    expect refusal(deck.text) == "accepted"
+    expect parse(deck.text) == parse(source)
+  }
 }

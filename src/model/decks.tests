@@ -1,0 +1,69 @@
+// Punches a free-format copybook onto cards, in the ways that people and their editors do.
+import random { Rng }
+import ./fields { pick }
+
+// `is_doubtful` means that the cards could also be meant another way, so they may be refused.
+pub data Deck { text: Text = "", is_doubtful: Bool = false }
+
+// What's in columns 73 to 80.
+type Label = blank | sequence | short_sequence | name | name_and_sequence
+
+data Punch { rng: Rng, label: Label, is_numbered: Bool, cards: Size = 0, deck: Deck = Deck {} }
+
+pub fn any_deck(edit rng: Rng, source: Str) -> Deck {
+  label = if rng.chance(0.3) { Label.blank } else { pick(edit rng, Label.all) }
+  is_numbered = rng.chance(0.5)
+  var punch = Punch { rng: random.new(rng.next()), label, is_numbered }
+  for line in source.lines() {
+    if punch.rng.chance(0.1) { punch.card(pick(edit punch.rng, ["* 05 OLD PIC X.", "/", ""])) }
+    if line.starts_with("*@") { punch.rule(line) } else { punch.entry(line) }
+  }
+
+  punch.deck
+}
+
+// `text` begins at column 7.
+fn Punch.card(edit self, text: Str, label: Label? = none) {
+  @cards += 1
+  number = 10 * @cards
+  left = if @is_numbered { number.zero_pad(6) } else { "" }
+  right = match label else @label {
+    :blank => ""
+    :sequence => number.zero_pad(8)
+    :short_sequence => number.zero_pad(4)
+    :name => "POLICY"
+    :name_and_sequence => "POL{number.zero_pad(5)}"
+  }
+
+  @deck.text.add("{left.pad_end(6)}{text.pad_end(66)}{right}\n")
+}
+
+fn Punch.entry(edit self, line: Str) {
+  var text = ""
+  for word in line.words() {
+    if not text.is_empty() and (text.size + word.size >= 66 or @rng.chance(0.1)) {
+      @card(replace(edit text, ""))
+    }
+
+    text.add(" {word}")
+  }
+
+  @card(text)
+}
+
+// Rules are added to a deck later, so they needn't be labeled as its other cards are.
+fn Punch.rule(edit self, line: Str) {
+  if @rng.chance(0.05) {
+    // Its types run up to the margin, or into it, or past it.
+    (start, end) = (line.cut(' ').0, line.cut(' ').1 else "")
+    text = start + end.pad_start(@rng.between(64, 78) - start.size)
+    label: Label = if text.size <= 66 { @label } else { :blank }
+    @deck.is_doubtful = true
+    @card(text, label)
+  } else if @rng.chance(0.02) {
+    @deck.is_doubtful = true
+    @card(line, pick(edit @rng, Label.all))
+  } else {
+    @card(line, if @rng.chance(0.8) { @label } else { Label.blank })
+  }
+}
