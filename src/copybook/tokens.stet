@@ -10,7 +10,7 @@ pub type Kind =
 pub data Token { line: Size, kind: Kind }
 
 // On a card, columns 1 to 6 number the line, 7 marks a comment or a continuation, 8 to 72 hold the
-// code, and 73 to 80 name the deck.
+// code, and 73 to 80 are a margin for a label, such as the deck's name or another number.
 const indicator_column = 6
 const code_end = 72
 const card_width = 80
@@ -41,15 +41,16 @@ fn is_free_format(line: Str) -> Bool {
 // Drops comments and the margins of cards, and joins a continuation to the line before it.
 fn code_lines(source: [Str]) -> List<Line> {
   is_free = source.any(is_free_format)
+  is_labeled = source.any(has_label)
   var lines = List<Line>()
   for index, whole in source {
     number = index + 1
     is_card = not is_free and not whole.trim_start().starts_with("*")
     text = if is_card { columns(whole, indicator_column, whole.size) } else { copy whole }
 
-    // A rule is read to the end of its line, so that a long one can't lose a type.
     if text.trim_start().strip_prefix("*@") is some(rule) {
-      lines.push(Line { number, text: rule, is_rule: true })
+      label = if is_free { "" } else { rule_label(number, whole, is_labeled) }
+      lines.push(Line { number, text: rule.trim_suffix(label), is_rule: true })
     } else if text.trim_start().starts_with("*") or (is_card and text.starts_with("/")) {
       continue
     } else if is_card {
@@ -60,6 +61,29 @@ fn code_lines(source: [Str]) -> List<Line> {
   }
 
   lines
+}
+
+fn margin(card: Str) -> Text { columns(card, code_end, card.size) }
+
+// A comment may run into the margin, so only a card without one tells.
+fn has_label(card: Str) -> Bool { not card.contains("*") and not margin(card).is_blank() }
+
+// What has to be cut from the end of a rule's card. A long rule may run into the margin and past
+// it, but a label is never taken for a type.
+fn rule_label(line: Size, card: Str, is_labeled: Bool) -> Text {
+  rest = margin(card)
+  is_too_long = card.trim_end().char_count() > card_width
+  if rest.is_blank() or is_too_long or rest.has('\'') or rest.has('"') or card.contains("*>") {
+    return ""
+  }
+
+  stands_apart = columns(card, code_end - 2, code_end).is_blank()
+  if stands_apart != is_labeled {
+    message = "columns 73 to 80 could be a type or a label, so clear them or split this rule"
+    fail Mistake { line, message }
+  }
+
+  if is_labeled { rest } else { "" }
 }
 
 fn add_card(edit lines: List<Line>, line: Size, card: Str) {

@@ -49,3 +49,20 @@ test "what can't be split is refused at its line" {
 test "no text makes it panic" (source: Text) {
   _ = split(source) catch _ {}
 }
+
+test "a rule may end in the margin, unless that could be a label" {
+  long = "      *@WHEN K = {"1 2".pad_start(56)}"
+  expect kinds("       01 A\n{long}").last() is some(:rule([.., :word("1"), :word("2")]))
+  expect split("{"       01 A".pad_end(72)}00000010\n{long}") fails Mistake { line: 2, .. }
+  expect split("       01 A\n{"      *@WHEN K = 1".pad_end(72)}00000020") fails Mistake {
+    line: 2,
+    ..,
+  }
+}
+
+test "a quoted type or a comment in the margin isn't a label" {
+  tail = each("'A'", `"A"`, "'A' *> a note")
+  labeled = "{"       01 A".pad_end(72)}00000010"
+  expect kinds("{labeled}\n      *@WHEN K = {tail.pad_start(60)}").last()
+    is some(:rule([.., :literal("A")]))
+}

@@ -15,7 +15,10 @@ pub fn any_deck(edit rng: Rng, source: Str) -> Deck {
   is_numbered = rng.chance(0.5)
   var punch = Punch { rng: random.new(rng.next()), label, is_numbered }
   for line in source.lines() {
-    if punch.rng.chance(0.1) { punch.card(pick(edit punch.rng, ["* 05 OLD PIC X.", "/", ""])) }
+    if punch.rng.chance(0.1) {
+      punch.card(pick(edit punch.rng, ["* 05 OLD PIC X.", "/", ""]))
+    }
+
     if line.starts_with("*@") { punch.rule(line) } else { punch.entry(line) }
   }
 
