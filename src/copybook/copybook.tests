@@ -94,3 +94,11 @@ test "a layout is the same on any cards, or is refused if they could be meant an
     expect parse(deck.text) == parse(source)
   }
 }
+
+test "a card whose change mark begins with * isn't dropped as a comment" {
+  first = "       01 R. 05 A PIC X."
+  expect refusal("{first}\n*CHG1      05 B PIC X.").starts_with("2: this could be a comment")
+  expect refusal("{first} 05 B PIC X\n**NEW* OCCURS 3\n       .").starts_with("2: this could be")
+  expect parse("{first}\n*CHG1 *@ALWAYS\n       05 B REDEFINES A PIC 9.")
+    == parse("{first}\n      *@ALWAYS\n       05 B REDEFINES A PIC 9.")
+}
