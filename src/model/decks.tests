@@ -5,6 +5,9 @@ import ./fields { pick }
 // `is_doubtful` means that the cards could also be meant another way, so they may be refused.
 pub data Deck { text: Text = "", is_doubtful: Bool = false }
 
+// What may stand in columns 1 to 6, in place of a number.
+const change_marks: List<Text> = ["CHG1", "*CHG1", "**NEW*", "  *A01", "JB*"]
+
 // What's in columns 73 to 80.
 type Label = blank | sequence | short_sequence | name | name_and_sequence
 
@@ -29,7 +32,16 @@ pub fn any_deck(edit rng: Rng, source: Str) -> Deck {
 fn Punch.card(edit self, text: Str, label: Label? = none) {
   @cards += 1
   number = 10 * @cards
-  left = if @is_numbered { number.zero_pad(6) } else { "" }
+  left = if @rng.chance(0.02) {
+    pick(edit @rng, change_marks)
+  } else if @is_numbered {
+    number.zero_pad(6)
+  } else {
+    ""
+  }
+
+  // Some people begin a comment before column 7.
+  if left.contains("*") and not text.starts_with("*") { @deck.is_doubtful = true }
   right = match label else @label {
     :blank => ""
     :sequence => number.zero_pad(8)
