@@ -33,9 +33,11 @@ pub fn split(source: Str) -> List<Token> {
 
 // Whether a level number stands where a card has its sequence number or its indicator.
 fn is_free_format(line: Str) -> Bool {
-  word = line.words().first() else return false
-  indent = line.size - line.trim_start().size
-  indent <= indicator_column and word.size <= 2 and word.parse_digits(10) is not none
+  line.size - line.trim_start().size <= indicator_column and starts_with_level(line)
+}
+
+fn starts_with_level(code: Str) -> Bool {
+  code.words().first() is some(word) and word.size <= 2 and word.parse_digits(10) is not none
 }
 
 // Drops comments and the margins of cards, and joins a continuation to the line before it.
@@ -45,7 +47,7 @@ fn code_lines(source: [Str]) -> List<Line> {
   var lines = List<Line>()
   for index, whole in source {
     number = index + 1
-    is_card = not is_free and not whole.trim_start().starts_with("*")
+    is_card = not is_free and not is_early_comment(number, whole, lines)
     text = if is_card { columns(whole, indicator_column, whole.size) } else { copy whole }
 
     if text.trim_start().strip_prefix("*@") is some(rule) {
@@ -63,6 +65,25 @@ fn code_lines(source: [Str]) -> List<Line> {
   lines
 }
 
+// Whether a comment begins before column 7. A card may have any mark there, even one that begins
+// with *, so it's refused if the rest could be code. `above` has the lines before it.
+fn is_early_comment(line: Size, card: Str, above: [Line]) -> Bool {
+  is_starred = columns(card, 0, indicator_column).trim_start().starts_with("*")
+  if not is_starred or indicator(card) == "*" { return false }
+  if card.trim_start().starts_with("*@") or indicator(card) is not "" | "-" { return true }
+
+  is_mid_entry =
+    above.last() is some(last) and not last.is_rule and not last.text.trim_end().ends_with(".")
+  if starts_with_level(code_of(card)) or (is_mid_entry and not code_of(card).is_blank()) {
+    message = "this could be a comment or a marked card, so move its * to column 7 or remove it"
+    fail Mistake { line, message }
+  }
+
+  true
+}
+
+fn indicator(card: Str) -> Text { columns(card, indicator_column, indicator_column + 1).trim() }
+fn code_of(card: Str) -> Text { columns(card, indicator_column + 1, code_end) }
 fn margin(card: Str) -> Text { columns(card, code_end, card.size) }
 
 // A comment may run into the margin, so only a card without one tells.
@@ -87,12 +108,12 @@ fn rule_label(line: Size, card: Str, is_labeled: Bool) -> Text {
 }
 
 fn add_card(edit lines: List<Line>, line: Size, card: Str) {
-  code = columns(card, indicator_column + 1, code_end)
+  code = code_of(card)
   if card.trim_end().char_count() > card_width and not code.contains("*>") {
     fail Mistake { line, message: "this line is longer than a card, whose code ends at column 72" }
   }
 
-  match columns(card, indicator_column, indicator_column + 1).trim() {
+  match indicator(card) {
     "" => if not code.is_blank() { lines.push(Line { number: line, text: code }) }
     "-" if not lines.is_empty() => {
       // A continued literal opens its quote again.

@@ -22,9 +22,21 @@ test "a card ends at column 72, and may have spaces past column 80" {
   expect kinds("{"A".pad_start(72)}B{" ".repeat(20)}") == [:word("A")]
 }
 
-test "a comment among cards may start in any column" {
-  expect kinds("       01 A\n{" ".repeat(each(0..=8))}* 05 NOT-A-FIELD")
-    == [:word("01"), :word("A")]
+test "a comment among cards may start in any column, unless the rest could be a card's code" {
+  indent = each(0..=8)
+  comment = "{" ".repeat(indent)}* 05 NOT-A-FIELD"
+  if indent == 5 {
+    expect split("       01 A.\n{comment}") fails Mistake { line: 2, .. }
+  } else {
+    expect kinds("       01 A.\n{comment}") == [:word("01"), :word("A"), :period]
+  }
+
+  // Column 7 is blank in these two, and what follows it could be a clause.
+  if indent is 2 | 5 {
+    expect split("       01 A\n{comment}") fails Mistake { line: 2, .. }
+  } else {
+    expect kinds("       01 A\n{comment}") == [:word("01"), :word("A")]
+  }
 }
 
 test "a period ends an entry only outside a picture or a literal" {
