@@ -102,3 +102,9 @@ test "a card whose change mark begins with * isn't dropped as a comment" {
   expect parse("{first}\n*CHG1 *@ALWAYS\n       05 B REDEFINES A PIC 9.")
     == parse("{first}\n      *@ALWAYS\n       05 B REDEFINES A PIC 9.")
 }
+
+test "a continuation joins a word that's split, and never two types" {
+  expect refusal("       05 K PIC 99.\n      *@WHEN K = 1 2\n      -    3 4\n       05 B PIC 9.")
+    == "3: a rule can't be continued, so write another *@WHEN"
+  expect parse(numbered(["       05 POLICY-", "      -    NUMBER PIC X."])).name == "POLICY-NUMBER"
+}
