@@ -50,7 +50,8 @@ fn Punch.card(edit self, text: Str, label: Label? = none) {
     :name_and_sequence => "POL{number.zero_pad(5)}"
   }
 
-  @deck.text.add("{left.pad_end(6)}{text.pad_end(66)}{right}\n")
+  card = "{left.pad_end(6)}{text.pad_end(66)}{right}"
+  @deck.text.add(if @rng.chance(0.5) { "{card}\n" } else { "{card.trim_end()}\n" })
 }
 
 fn Punch.entry(edit self, line: Str) {
@@ -61,6 +62,11 @@ fn Punch.entry(edit self, line: Str) {
     }
 
     text.add(" {word}")
+    if word.size > 1 and @rng.chance(0.03) {
+      split = text.size - @rng.between(1, word.size - 1)
+      @card(text[..split])
+      text = "-   {text[split..]}"
+    }
   }
 
   @card(text)
@@ -75,6 +81,11 @@ fn Punch.rule(edit self, line: Str) {
     label: Label = if text.size <= 66 { @label } else { :blank }
     @deck.is_doubtful = true
     @card(text, label)
+  } else if @rng.chance(0.05) and line.cut_last(' ') is (start, some(last)) {
+    // COBOL has no way to continue a comment, but someone will try.
+    @deck.is_doubtful = true
+    @card(start)
+    @card("-   {last}")
   } else if @rng.chance(0.02) {
     @deck.is_doubtful = true
     @card(line, pick(edit @rng, Label.all))
