@@ -116,12 +116,21 @@ fn add_card(edit lines: List<Line>, line: Size, card: Str) {
   match indicator(card) {
     "" => if not code.is_blank() { lines.push(Line { number: line, text: code }) }
     "-" if not lines.is_empty() => {
-      // A continued literal opens its quote again.
-      rest = code.trim_start()
-      lines[lines.size - 1].text.add(rest.strip_prefix("'") else rest.trim_prefix("\""))
+      edit last = lines[lines.size - 1]
+      if last.is_rule {
+        fail Mistake { line, message: "a rule can't be continued, so write another *@WHEN" }
+      }
+
+      last.text = joined(last.text, code.trim_start())
     }
     else => fail Mistake { line, message: "expected a space, *, / or - in column 7" }
   }
+}
+
+// A continued literal opens its quote again, and keeps its spaces. A continued word has none.
+fn joined(start: Str, rest: Str) -> Text {
+  if rest.starts_with("'") or rest.starts_with("\"") { return start + rest[1..] }
+  start.trim_end() + rest
 }
 
 fn columns(line: Str, start: Size, end: Size) -> Text {
