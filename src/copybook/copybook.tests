@@ -108,3 +108,9 @@ test "a continuation joins a word that's split, and never two types" {
     == "3: a rule can't be continued, so write another *@WHEN"
   expect parse(numbered(["       05 POLICY-", "      -    NUMBER PIC X."])).name == "POLICY-NUMBER"
 }
+
+test "a clause that runs past column 72 isn't cut short" {
+  card = "       05 A PIC S9(7)V99 {each("COMP-3".pad_start(49), "COMP-3".pad_start(55))}"
+  expect refusal("       01 R.\n{card}\n       VALUE ZERO.")
+    == "2: A runs past column 72, where a card's code ends"
+}
