@@ -55,6 +55,13 @@ fn Punch.card(edit self, text: Str, label: Label? = none) {
 }
 
 fn Punch.entry(edit self, line: Str) {
+  // Indented free format looks just like bare cards, but its code may reach into their margin.
+  if @label is :blank and not @is_numbered and line.size < 70 and @rng.chance(0.05) {
+    @deck.is_doubtful = true
+    @card(line.trim_suffix(".").pad_start(@rng.between(67, 74)).trim_end())
+    return @card(" VALUE ZERO.")
+  }
+
   var text = ""
   for word in line.words() {
     if not text.is_empty() and (text.size + word.size >= 66 or @rng.chance(0.1)) {
