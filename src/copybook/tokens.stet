@@ -17,9 +17,10 @@ const card_width = 80
 
 data Line { number: Size, text: Text, is_rule: Bool = false }
 
-pub fn split(source: Str) -> List<Token> {
+// With `reads_margin`, a card's code goes on to the end of its line.
+pub fn split(source: Str, reads_margin: Bool = false) -> List<Token> {
   var tokens = List<Token>()
-  for line in code_lines(source.lines()) {
+  for line in code_lines(source.lines(), reads_margin) {
     kinds = split_line(line)
     if line.is_rule {
       tokens.push(Token { line: line.number, kind: :rule(kinds) })
@@ -41,7 +42,7 @@ fn starts_with_level(code: Str) -> Bool {
 }
 
 // Drops comments and the margins of cards, and joins a continuation to the line before it.
-fn code_lines(source: [Str]) -> List<Line> {
+fn code_lines(source: [Str], reads_margin: Bool) -> List<Line> {
   is_free = source.any(is_free_format)
   is_labeled = source.any(has_label)
   var lines = List<Line>()
@@ -56,7 +57,7 @@ fn code_lines(source: [Str]) -> List<Line> {
     } else if text.trim_start().starts_with("*") or (is_card and text.starts_with("/")) {
       continue
     } else if is_card {
-      add_card(edit lines, number, whole)
+      add_card(edit lines, number, whole, reads_margin)
     } else {
       lines.push(Line { number, text })
     }
@@ -107,8 +108,8 @@ fn rule_label(line: Size, card: Str, is_labeled: Bool) -> Text {
   if is_labeled { rest } else { "" }
 }
 
-fn add_card(edit lines: List<Line>, line: Size, card: Str) {
-  code = code_of(card)
+fn add_card(edit lines: List<Line>, line: Size, card: Str, reads_margin: Bool) {
+  code = if reads_margin { code_of(card) + margin(card) } else { code_of(card) }
   if card.trim_end().char_count() > card_width and not code.contains("*>") {
     fail Mistake { line, message: "this line is longer than a card, whose code ends at column 72" }
   }
