@@ -75,7 +75,9 @@ fn is_early_comment(line: Size, card: Str, above: [Line]) -> Bool {
 
   is_mid_entry =
     above.last() is some(last) and not last.is_rule and not last.text.trim_end().ends_with(".")
-  if starts_with_level(code_of(card)) or (is_mid_entry and not code_of(card).is_blank()) {
+  code = code_of(card)
+  is_continuation = indicator(card) == "-" and code.starts_with("  ")
+  if starts_with_level(code) or ((is_mid_entry or is_continuation) and not code.is_blank()) {
     message = "this could be a comment or a marked card, so move its * to column 7 or remove it"
     fail Mistake { line, message }
   }

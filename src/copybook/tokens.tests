@@ -78,3 +78,9 @@ test "a quoted type or a comment in the margin isn't a label" {
   expect kinds("{labeled}\n      *@WHEN K = {tail.pad_start(60)}").last()
     is some(:rule([.., :literal("A")]))
 }
+
+test "a marked continuation isn't taken for a comment, and a line of dashes is one" {
+  above = each("       01 A PIC ZZ9.", "      *@WHEN K = 1")
+  expect split("{above}\n*CHG1 -    99.") fails Mistake { line: 2, .. }
+  expect split("{above}\n*{"-".repeat(60)}") == split(above)
+}
