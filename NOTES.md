@@ -23,7 +23,7 @@
 - An edited picture, such as `ZZ9.99`, is text. VALUE clauses and levels 66 and 88 are ignored.
 - FILLER, the room that a short overlay leaves, and occurrences beyond the count may hold anything.
 - A text type is compared exactly, apart from trailing spaces, and a numeric one by its value. An overlay with no rule, beside ones that have rules, is never read.
-- A layout is on cards unless a level number begins in columns 1 to 7. Cards are refused if columns 73 to 80 could be code that changes the layout.
+- A layout is on cards unless a level number begins in columns 1 to 7. Columns 73 to 80 are taken for labels if some card has one after its entry's period. Otherwise a line that reaches them is refused, since it may be free format.
 - On cards, a comment may begin before column 7. But if the line could be code from column 7 on, it's refused, since the * may be a change mark.
 - On cards, a rule may run past column 72, but a label in columns 73 to 80 isn't part of it. If it can't be told which is there, the layout is refused.
 - An overlay may have several rules, but one rule can't be continued on the next card. A rule is refused if it repeats a type, or if more than one field in reach has the name that it gives.

@@ -1,29 +1,15 @@
 // Turns a COBOL copybook into a layout.
 import ../layout { Choice, Item, Overlay, Reference, Repeat, Shape }
-import ./entries { Entry }
+import ./entries
 import ./nesting { Area, Node }
 import ./references { Place }
 import ./rules
 import ./tokens
 
 pub fn parse(source: Str) -> Item {
-  node = nesting.nest(entries_in(source))
+  node = nesting.nest(entries.parse(tokens.split(source)))
   root = element(node, Place {}, references.fixed_fields(node, Place {}))
   if root.shape is :group([only]) { only } else { root }
-}
-
-// Free format that's indented looks just like cards. Labels don't parse, so if the margin does, and
-// changes an entry, it may be code.
-fn entries_in(source: Str) -> List<Entry> {
-  found = entries.parse(tokens.split(source))
-  wide = entries.parse(tokens.split(source, reads_margin: true)) catch _ { return found }
-  for at, entry in wide {
-    if found.get(at) != entry {
-      fail entry.mistake("runs past column 72, where a card's code ends")
-    }
-  }
-
-  found
 }
 
 // Here and below, `visible` has the fields that are sure to be there when this part is read.

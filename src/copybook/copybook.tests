@@ -110,7 +110,12 @@ test "a continuation joins a word that's split, and never two types" {
 }
 
 test "a clause that runs past column 72 isn't cut short" {
-  card = "       05 A PIC S9(7)V99 {each("COMP-3".pad_start(49), "COMP-3".pad_start(55))}"
-  expect refusal("       01 R.\n{card}\n       VALUE ZERO.")
-    == "2: A runs past column 72, where a card's code ends"
+  (clause, end) = each(("COMP-3", 74), ("COMP-3", 80), ("COMP SYNC", 77), ("COMP-2", 74))
+  card = "       05 A PIC S9(7)V99 {clause.pad_start(end - 25)}"
+  expect refusal("       01 R.\n{card}\n       VALUE ZERO.") == past_the_code
+  expect refusal("       01 R.\n{"05 A PIC ZZ9.99.".pad_start(75)}") == past_the_code
+  expect refusal("\n{"1 N2".pad_start(79)}\n**NEW* VALUE ZERO.\n       2 N1 PIC X.")
+    == past_the_code
 }
+
+const past_the_code = "2: this line runs past column 72, where a card's code ends"

@@ -17,10 +17,9 @@ const card_width = 80
 
 data Line { number: Size, text: Text, is_rule: Bool = false }
 
-// With `reads_margin`, a card's code goes on to the end of its line.
-pub fn split(source: Str, reads_margin: Bool = false) -> List<Token> {
+pub fn split(source: Str) -> List<Token> {
   var tokens = List<Token>()
-  for line in code_lines(source.lines(), reads_margin) {
+  for line in code_lines(source.lines()) {
     kinds = split_line(line)
     if line.is_rule {
       tokens.push(Token { line: line.number, kind: :rule(kinds) })
@@ -42,7 +41,7 @@ fn starts_with_level(code: Str) -> Bool {
 }
 
 // Drops comments and the margins of cards, and joins a continuation to the line before it.
-fn code_lines(source: [Str], reads_margin: Bool) -> List<Line> {
+fn code_lines(source: [Str]) -> List<Line> {
   is_free = source.any(is_free_format)
   is_labeled = source.any(has_label)
   var lines = List<Line>()
@@ -57,7 +56,7 @@ fn code_lines(source: [Str], reads_margin: Bool) -> List<Line> {
     } else if text.trim_start().starts_with("*") or (is_card and text.starts_with("/")) {
       continue
     } else if is_card {
-      add_card(edit lines, number, whole, reads_margin)
+      add_card(edit lines, number, whole, is_labeled)
     } else {
       lines.push(Line { number, text })
     }
@@ -89,8 +88,15 @@ fn indicator(card: Str) -> Text { columns(card, indicator_column, indicator_colu
 fn code_of(card: Str) -> Text { columns(card, indicator_column + 1, code_end) }
 fn margin(card: Str) -> Text { columns(card, code_end, card.size) }
 
-// A comment may run into the margin, so only a card without one tells.
-fn has_label(card: Str) -> Bool { not card.contains("*") and not margin(card).is_blank() }
+// Whether the margin has something that can't be code or a comment, since an entry ended before it.
+fn has_label(card: Str) -> Bool {
+  code = code_of(card)
+  is_comment = columns(card, 0, indicator_column + 1).contains("*") or card.contains("*>")
+  not is_comment
+    and code.ends_with(" ")
+    and code.trim_end().ends_with(".")
+    and not margin(card).is_blank()
+}
 
 // What has to be cut from the end of a rule's card. A long rule may run into the margin and past
 // it, but a label is never taken for a type.
@@ -110,10 +116,15 @@ fn rule_label(line: Size, card: Str, is_labeled: Bool) -> Text {
   if is_labeled { rest } else { "" }
 }
 
-fn add_card(edit lines: List<Line>, line: Size, card: Str, reads_margin: Bool) {
-  code = if reads_margin { code_of(card) + margin(card) } else { code_of(card) }
+fn add_card(edit lines: List<Line>, line: Size, card: Str, is_labeled: Bool) {
+  code = code_of(card)
   if card.trim_end().char_count() > card_width and not code.contains("*>") {
     fail Mistake { line, message: "this line is longer than a card, whose code ends at column 72" }
+  }
+
+  // Free format that's indented looks just like cards that have no labels.
+  if not is_labeled and not margin(card.cut_text("*>").0).is_blank() {
+    fail Mistake { line, message: "this line runs past column 72, where a card's code ends" }
   }
 
   match indicator(card) {

@@ -19,7 +19,16 @@ test "a level number in column 7 or before makes it free format" {
 }
 
 test "a card ends at column 72, and may have spaces past column 80" {
-  expect kinds("{"A".pad_start(72)}B{" ".repeat(20)}") == [:word("A")]
+  card = "{"A".pad_start(72)}B{" ".repeat(20)}"
+  expect kinds("{card}\n{"       .".pad_end(72)}B") == [:word("A"), :period]
+  expect split(card) fails Mistake { line: 1, .. }  // Nothing shows that B is a label.
+}
+
+test "a comment may run into the margin of cards that have no labels" {
+  expect kinds("{"       A.".pad_end(each(70, 72))}*> note") == [:word("A"), :period]
+
+  // Only half of this *> is in the code, so it's left for the parser to refuse.
+  expect kinds("{"       A.".pad_end(71)}*> note") == [:word("A"), :period, :word("*")]
 }
 
 test "a comment among cards may start in any column, unless the rest could be a card's code" {
@@ -65,7 +74,7 @@ test "no text makes it panic" (source: Text) {
 test "a rule may end in the margin, unless that could be a label" {
   long = "      *@WHEN K = {"1 2".pad_start(56)}"
   expect kinds("       01 A\n{long}").last() is some(:rule([.., :word("1"), :word("2")]))
-  expect split("{"       01 A".pad_end(72)}00000010\n{long}") fails Mistake { line: 2, .. }
+  expect split("{"       01 A.".pad_end(72)}00000010\n{long}") fails Mistake { line: 2, .. }
   expect split("       01 A\n{"      *@WHEN K = 1".pad_end(72)}00000020") fails Mistake {
     line: 2,
     ..,
@@ -74,7 +83,7 @@ test "a rule may end in the margin, unless that could be a label" {
 
 test "a quoted type or a comment in the margin isn't a label" {
   tail = each("'A'", `"A"`, "'A' *> a note")
-  labeled = "{"       01 A".pad_end(72)}00000010"
+  labeled = "{"       01 A.".pad_end(72)}00000010"
   expect kinds("{labeled}\n      *@WHEN K = {tail.pad_start(60)}").last()
     is some(:rule([.., :literal("A")]))
 }
