@@ -119,3 +119,7 @@ test "a clause that runs past column 72 isn't cut short" {
 }
 
 const past_the_code = "2: this line runs past column 72, where a card's code ends"
+
+test "a comment ends at a lone CR" {
+  expect parse("01 R.\r05 A PIC X. *> a note\r05 B PIC X.\r").size == 2
+}
