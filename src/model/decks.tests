@@ -25,7 +25,9 @@ pub fn any_deck(edit rng: Rng, source: Str) -> Deck {
     if line.starts_with("*@") { punch.rule(line) } else { punch.entry(line) }
   }
 
-  punch.deck
+  // A mainframe's own line ending is NEL, and iconv keeps it.
+  ending = pick(edit rng, ["\n", "\r\n", "\r", "\u{85}"])
+  Deck { ..punch.deck, text: punch.deck.text.replace("\n", ending) }
 }
 
 // `text` begins at column 7.
