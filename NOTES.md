@@ -23,6 +23,7 @@
 - An edited picture, such as `ZZ9.99`, is text. VALUE clauses and levels 66 and 88 are ignored.
 - FILLER, the room that a short overlay leaves, and occurrences beyond the count may hold anything.
 - A text type is compared exactly, apart from trailing spaces, and a numeric one by its value. An overlay with no rule, beside ones that have rules, is never read.
+- A layout's lines may end in LF, CR LF, CR or NEL.
 - A layout is on cards unless a level number begins in columns 1 to 7. Columns 73 to 80 are taken for labels if some card has one after its entry's period. Otherwise a line that reaches them is refused, since it may be free format.
 - On cards, a comment may begin before column 7. But if the line could be code from column 7 on, it's refused, since the * may be a change mark.
 - On cards, a rule may run past column 72, but a label in columns 73 to 80 isn't part of it. If it can't be told which is there, the layout is refused.

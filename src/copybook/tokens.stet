@@ -18,8 +18,10 @@ const card_width = 80
 data Line { number: Size, text: Text, is_rule: Bool = false }
 
 pub fn split(source: Str) -> List<Token> {
+  // A mainframe's own line ending is NEL.
+  text = source.replace("\r\n", "\n").replace("\r", "\n").replace("\u{85}", "\n")
   var tokens = List<Token>()
-  for line in code_lines(source.lines()) {
+  for line in code_lines(text.lines()) {
     kinds = split_line(line)
     if line.is_rule {
       tokens.push(Token { line: line.number, kind: :rule(kinds) })
