@@ -94,3 +94,14 @@ test "a rule that's malformed or misplaced is refused, and never ignored" {
     ..,
   }
 }
+
+test "words that are skipped don't swallow a count, a usage or a group" {
+  second = each(
+    "05 B PIC 9 OCCURS 3 INDEXED BY I DEPENDING ON N.",
+    "05 B PIC 9 OCCURS 3 ASCENDING KEY B DEPENDING ON N.",
+    "05 B PIC 9(4) OCCURS 2 INDEXED BY I COMP-X.",
+    "88 B VALUE 'Y'\n05 G COMP-3.\n10 C PIC 999.",
+    "66 B RENAMES A\n01 G.\n05 C PIC 999.",
+  )
+  expect entries_of("01 A.\n{second}") fails Mistake { line: 2, .. }
+}
