@@ -1,5 +1,6 @@
 import random
 import ../model/decks
+import ../model/fields
 import ../model/layouts
 
 fn refusal(source: Str) -> Text {
@@ -9,8 +10,8 @@ fn refusal(source: Str) -> Text {
 
 // The two rules are on lines 2 and 4.
 fn with_rules(first: Str, second: Str) -> Text {
-  fields = "05 K PIC X. 05 N PIC 9. 05 T OCCURS 2. 10 INNER PIC X. 05 TWIN PIC X. 05 TWIN PIC X."
-  refusal("{fields}\n{first}\n05 A PIC X.\n{second}\n05 B REDEFINES A PIC 9.")
+  above = "05 K PIC X. 05 N PIC 9. 05 T OCCURS 2. 10 INNER PIC X. 05 TWIN PIC X. 05 TWIN PIC X."
+  refusal("{above}\n{first}\n05 A PIC X.\n{second}\n05 B REDEFINES A PIC 9.")
 }
 
 test "overlays that nothing selects are refused" {
@@ -76,10 +77,10 @@ fn numbered(cards: [Str]) -> Text {
 
 test "a card's sequence number isn't one of its rule's types" {
   rule = each("*@WHEN N = 1", "*@WHEN K = 'A'", "*@ALWAYS")
-  fields = "05 N PIC 99. 05 K PIC X. 05 A PIC X."
+  above = "05 N PIC 99. 05 K PIC X. 05 A PIC X."
   overlay = "05 B REDEFINES A PIC 9."
-  expect parse(numbered(["       {fields}", "      {rule}", "       {overlay}"]))
-    == parse("{fields}\n{rule}\n{overlay}")
+  expect parse(numbered(["       {above}", "      {rule}", "       {overlay}"]))
+    == parse("{above}\n{rule}\n{overlay}")
 }
 
 test "a layout is the same on any cards, or is refused if they could be meant another way" (
@@ -122,4 +123,44 @@ const past_the_code = "2: this line runs past column 72, where a card's code end
 
 test "a comment ends at a lone CR" {
   expect parse("01 R.\r05 A PIC X. *> a note\r05 B PIC X.\r").size == 2
+}
+
+// The layout, or none if it's refused.
+fn layout_of(source: Str) -> Item? {
+  parse(source) catch _ { return none }
+}
+
+test "words that don't affect the bytes never change what those around them mean" (seed: u64) {
+  var rng = random.new(seed)
+  var lines = layouts.any_layout(edit rng).copybook().lines().map(line => copy line)
+  at = rng.below(lines.size)
+  entry = lines[at].strip_suffix(".") else return
+
+  // They go between any two clauses, perhaps before one that has to be refused.
+  whole = entry + fields.pick(edit rng, ["", "", " COMP-X", " COMP-6", " DISPLAY-1", " SYNC"])
+  lines[at] = "{whole}."
+  expected = layout_of(lines.join("\n"))
+  skipped = each("INDEXED BY I J", "ASCENDING KEY IS K", "VALUE ZERO", "JUSTIFIED RIGHT")
+  for clause in [" OCCURS", " DEPENDING", " PIC", " COMP", " DISPLAY", " SIGN", " SYNC"] {
+    lines[at] = "{whole.replace(clause, " {skipped}{clause}")}."
+    found = layout_of(lines.join("\n"))
+    expect found == expected or (found is none and clause == " DEPENDING")
+  }
+}
+
+test "a condition or a second name changes nothing, or is refused if it has no period" (seed: u64) {
+  var rng = random.new(seed)
+  source = layouts.any_layout(edit rng).copybook()
+  extra = each(
+    "88 C VALUE 'Y'",
+    "88 C VALUES ARE 1 THRU 5, 7 THROUGH 9, 10 ZERO WHEN SET TO FALSE IS 11",
+    "88 C VALUE X'01' X'02' LOW-VALUES",
+    "66 C RENAMES A OF B THRU D",
+  )
+  lines = source.lines()
+  at = rng.between(1, lines.size)
+  if not lines[at - 1].ends_with(".") { return }
+  (above, below) = (lines[..at].join("\n"), lines[at..].join("\n"))
+  expect parse("{above}\n{extra}.\n{below}") == parse(source)
+  expect layout_of("{above}\n{extra}\n{below}") is none
 }
