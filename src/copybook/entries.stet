@@ -37,6 +37,7 @@ type Clause =
   | usage(Usage)
   | sign
   | occurs
+  | depending
   | redefines
   | values
   | names
@@ -52,12 +53,15 @@ table clause_of(word: Str) -> Clause? {
   "COMPUTATIONAL" or "COMPUTATIONAL-4" or "COMPUTATIONAL-5" => :usage(:binary)
   "LEADING" or "TRAILING"                    => :sign
   "OCCURS"                                   => :occurs
+  "DEPENDING"                                => :depending
   "REDEFINES"                                => :redefines
   "VALUE" or "VALUES"                        => :values
   "INDEXED" or "ASCENDING" or "DESCENDING"   => :names
   "USAGE" or "SIGN" or "IS" or "JUST" or "JUSTIFIED" or "RIGHT" => :noise
   "BLANK" or "WHEN" or "ZERO" or "ZEROS" or "ZEROES" => :noise
   "COMP-1" or "COMP-2" or "COMPUTATIONAL-1" or "COMPUTATIONAL-2" => :unsupported
+  "COMP-6" or "COMP-N" or "COMP-X" or "DISPLAY-1" => :unsupported
+  "COMPUTATIONAL-6" or "COMPUTATIONAL-N" or "COMPUTATIONAL-X" => :unsupported
   "SYNC" or "SYNCHRONIZED" or "INDEX" or "POINTER" or "NATIONAL" => :unsupported
   else                                       => none
 }
@@ -123,11 +127,8 @@ fn parse_code(edit words: Words) -> Code {
 fn parse_entry(edit words: Words) -> Entry? {
   level = words.number("a level number")
   if level is 66 | 88 {
-    // Without its period, it would swallow the next field and shift all the others.
-    if words.kinds.any(kind => kind is :word("PIC" | "PICTURE" | "OCCURS" | "REDEFINES")) {
-      fail words.mistake("this entry doesn't end with a period")
-    }
-
+    // Without its period, it would swallow the next entry and shift all the others.
+    if holds_entry(words.kinds) { fail words.mistake("this entry doesn't end with a period") }
     return none
   }
 
@@ -140,6 +141,31 @@ fn parse_entry(edit words: Words) -> Entry? {
   while not words.is_done() { parse_clause(edit words, edit entry) }
   entry
 }
+
+// Whether an entry that has bytes begins among a condition's values.
+fn holds_entry(kinds: [Kind]) -> Bool {
+  for at in 0..kinds.size {
+    match kinds[at..] {
+      [:word("PIC" | "PICTURE" | "OCCURS" | "REDEFINES"), ..] => return true
+      [_, :word(_), :literal(_), ..] => {}  // That's a prefix, as in X'00'.
+      [:word(level), :word(name), ..] if level.parse_digits(10) is some(1..=49) => {
+        if has_letter(name) and not is_value_word(name) { return true }
+      }
+      else => {}
+    }
+  }
+
+  false
+}
+
+table is_value_word(word: Str) -> Bool {
+  "THRU" or "THROUGH" or "WHEN" or "FALSE" or "ALL" => true
+  "ZERO" or "ZEROS" or "ZEROES" or "SPACE" or "SPACES" or "QUOTE" or "QUOTES" => true
+  "LOW-VALUE" or "LOW-VALUES" or "HIGH-VALUE" or "HIGH-VALUES" => true
+  else => false
+}
+
+fn has_letter(word: Str) -> Bool { word.bytes.any(byte => byte.is_letter()) }
 
 fn parse_clause(edit words: Words, edit entry: Entry) {
   word = words.word("a clause")
@@ -159,6 +185,7 @@ fn parse_clause(edit words: Words, edit entry: Entry) {
     :picture | :usage(_) | :sign | :occurs | :redefines => {
       fail words.mistake("{word} repeats or contradicts an earlier clause")
     }
+    :depending => fail words.mistake("DEPENDING ON belongs just after the count of an OCCURS")
     :values => {
       for optional in ["IS", "ALL", "X"] { words.skip(optional) }
       _ = words.next("a value")
@@ -224,7 +251,7 @@ fn Words.skip(edit self, optional: Str) { _ = @eat(optional) }
 // Takes the next word if it can be a name.
 fn Words.name(edit self) -> Text? {
   :word(word) = try @kinds.get(@at) else return none
-  if clause_of(word) is not none or not word.bytes.any(byte => byte.is_letter()) { return none }
+  if clause_of(word) is not none or not has_letter(word) { return none }
   @at += 1
   word
 }
