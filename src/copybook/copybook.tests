@@ -164,3 +164,7 @@ test "a condition or a second name changes nothing, or is refused if it has no p
   expect parse("{above}\n{extra}.\n{below}") == parse(source)
   expect layout_of("{above}\n{extra}\n{below}") is none
 }
+
+test "a comma before an entry's period is part of its picture" {
+  expect parse("01 R. 05 A PIC 999,. 05 B PIC X.").size == 5
+}
