@@ -168,3 +168,10 @@ test "a condition or a second name changes nothing, or is refused if it has no p
 test "a comma before an entry's period is part of its picture" {
   expect parse("01 R. 05 A PIC 999,. 05 B PIC X.").size == 5
 }
+
+test "an edited field has a byte for each symbol, whatever separator follows it" (seed: u64) {
+  var rng = random.new(seed), symbols = "Z"
+  for _ in 0..rng.below(5) { symbols.push(fields.pick(edit rng, "Z9B0/,.+-*$".bytes)) }
+  separator = each(".", ", VALUE ZERO.", "; VALUE ZERO.")
+  expect parse("01 A PIC {symbols}{separator}").size == symbols.size
+}
