@@ -192,9 +192,10 @@ fn cut_literal(text: Str) -> (Text, Str)? {
   }
 }
 
-// Punctuation counts only at the end of a word, since a picture such as 9,999.99 may hold it.
+// Only a word's last character can be a separator, since a picture such as 9,999.99 may hold one.
 fn add_word(edit kinds: List<Kind>, text: Str) {
-  word = text.trim_suffix(".").trim_suffix(",").trim_suffix(";").upper_ascii()
+  bare = text.strip_suffix(".") else text.strip_suffix(",") else text.trim_suffix(";")
+  word = bare.upper_ascii()
   if word is not "" | "EJECT" | "SKIP1" | "SKIP2" | "SKIP3" { kinds.push(:word(word)) }
   if text.ends_with(".") { kinds.push(:period) }
 }
