@@ -276,3 +276,12 @@ test "in any layout, a short record is read up to its end, and flagged there" (s
     expect short.lines.any(line => line.blame is not none)
   }
 }
+
+test "spaces are a zero in a field that's BLANK WHEN ZERO, if they fill it" {
+  source = "01 A PIC 9V99 BLANK WHEN ZERO."
+  expect lines(source, each("404040", "f0f0f0")) == ["A@0 0.00"]
+  expect lines(source, "f1f2f3") == ["A@0 1.23"]
+  expect lines(source, "4040f3") == ["A@0 not_digit@0"]
+  expect lines(source, "f14040") == ["A@0 not_digit@1"]
+  expect lines("01 A PIC 9V99.", "404040") == ["A@0 not_digit@0"]
+}
