@@ -10,6 +10,7 @@ pub table Storage   | clause: Str {
   binary            | " COMP"
   trailing          | ""
   leading           | " SIGN LEADING"
+  blank_when_zero   | " BLANK WHEN ZERO"
   trailing_separate | " SIGN TRAILING SEPARATE"
   leading_separate  | " SIGN LEADING SEPARATE"
 }
@@ -27,7 +28,8 @@ pub fn any_form(edit rng: Rng) -> Form {
   storage = pick(edit rng, Storage.all)
   digits = rng.between(1, pick(edit rng, [5, 10, if storage is :binary { 18 } else { 31 }]))
   places = if rng.chance(0.5) { rng.between(0, digits) } else { 0 }
-  :number(Number { storage, whole: digits - places, places, is_signed: rng.chance(0.7) })
+  is_signed = rng.chance(0.7) and storage is not :blank_when_zero
+  :number(Number { storage, whole: digits - places, places, is_signed })
 }
 
 pub fn Form.clauses(self) -> Text {
@@ -102,6 +104,7 @@ pub fn store_number(edit rng: Rng, number: Number, digits: Str, wants_minus: Boo
 
       bytes = copy u64.wrap(value).be_bytes().last_items(size)
     }
+    :blank_when_zero => if digits.count("0") == digits.size { bytes = bytes.map(_ => ebcdic(' ')) }
     _ if not number.is_signed => {}
     :leading => bytes[0] = half_byte * 16 + bytes[0] % 16
     :trailing => bytes[digits.size - 1] = half_byte * 16 + bytes[digits.size - 1] % 16
@@ -124,7 +127,10 @@ pub fn damaged(edit rng: Rng, form: Form, sound: Stored) -> Stored {
   (byte, reason) = pick(edit rng, choices)
   bytes[at] = byte
   if rng.chance(0.5) { bytes = bytes[..at + 1] + rng.bytes(bytes.size - at - 1) }
-  Stored { bytes, shown: none, fault: Fault { at, reason } }
+
+  // Once a blank number isn't all spaces, its first space is a bad digit.
+  was_blank = form is :number(_) and reason is :not_digit and sound.bytes.all(each => each == 0x40)
+  Stored { bytes, shown: none, fault: Fault { at: if was_blank { 0 } else { at }, reason } }
 }
 
 fn bad_bytes(form: Form, bytes: [u8], at: Size) -> List<(u8, Reason)> {
@@ -133,6 +139,7 @@ fn bad_bytes(form: Form, bytes: [u8], at: Size) -> List<(u8, Reason)> {
   match (number.storage, number.is_signed, at == 0, is_last) {
     (:binary, _, _, _) => []
     (:packed, _, _, _) => bad_packed_bytes(number, bytes[at], at == 0, is_last)
+    (:blank_when_zero, _, _, _) if at == 0 or bytes[0] == 0x40 => [(0xc1, :not_digit)]
     (:leading, true, true, _) | (:trailing, true, _, true) => [
       (0x40, :not_signed_digit),
       (0x91, :not_signed_digit),

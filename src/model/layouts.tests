@@ -37,7 +37,8 @@ fn Maker.named(edit self, take body: Body) -> Entry {
 fn Maker.key(edit self) -> Entry {
   if @rng.chance(0.4) { return @named(:key(:text(@rng.between(2, 3)))) }
   storage = pick(edit @rng, Storage.all)
-  number = Number { storage, whole: @rng.between(1, 5), places: 0, is_signed: @rng.chance(0.5) }
+  is_signed = @rng.chance(0.5) and storage is not :blank_when_zero
+  number = Number { storage, whole: @rng.between(1, 5), places: 0, is_signed }
   @named(:key(:number(number)))
 }
 
