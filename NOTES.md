@@ -13,7 +13,7 @@
 6. My files are never changed.
 
 ## Other rules
-- A text byte is invalid if the table has no printable character for it. A text field that's all 0x00 or all 0xFF is valid, and is shown as LOW-VALUES or HIGH-VALUES. A packed or zoned field of those, or of spaces, is invalid.
+- A text byte is invalid if the table has no printable character for it. A text field that's all 0x00 or all 0xFF is valid, and is shown as LOW-VALUES or HIGH-VALUES. A packed or zoned field of those, or of spaces, is invalid, except that a zoned field of just spaces is 0 if it's BLANK WHEN ZERO.
 - The signs A, C, E and F are plus, and B and D are minus. A minus in an unsigned packed field is invalid, and so is anything but a digit in an unsigned zoned field.
 - A signed amount always shows + or -, even for a stored minus zero. An unsigned one shows neither.
 - An amount that the screen has no room for ends in an ellipsis.

@@ -7,7 +7,11 @@ import ./packed
 
 pub data SignPlace { is_leading: Bool = false, is_separate: Bool = false }
 
-pub data Zoned { numeric: Numeric, sign: SignPlace = SignPlace {} }
+pub data Zoned {
+  numeric: Numeric,
+  sign: SignPlace = SignPlace {},
+  is_blank_when_zero: Bool = false,
+}
   where numeric.digits < Size.largest()  // This leaves room for a separate sign.
 
 // What the byte at some position is for, and what's reported if it isn't that.
@@ -49,6 +53,15 @@ fn read_part(byte: u8, role: Role, chars: Charset) -> Part? {
   }
 }
 
+fn Zoned.is_blank(self, bytes: [u8], chars: Charset) -> Bool {
+  @is_blank_when_zero and bytes.all(byte => chars.char(byte) is some(' '))
+}
+
+// Spaces stand for zero only where the layout says so, and only if they fill the field.
+spec fn Zoned.holds_blank_zero(self, bytes: [u8], chars: Charset) -> Bool {
+  @is_blank_when_zero and every byte in bytes { chars.char(byte) == ' ' }
+}
+
 spec fn is_digit_in(chars: Charset, byte: u8) -> Bool { chars.char(byte) is some('0'..='9') }
 
 // The position of the byte that holds the sign, if the field is signed.
@@ -69,6 +82,7 @@ spec fn without_sign(byte: u8, chars: Charset) -> u8 {
 
 // Whether the byte at this position is one that the field can hold there.
 spec fn Zoned.is_sound(self, bytes: [u8], chars: Charset, at: Int) -> Bool {
+  if @holds_blank_zero(bytes, chars) { return true }
   byte = bytes[at]
   if not @numeric.is_signed or at != @sign_position() { return is_digit_in(chars, byte) }
   if @sign.is_separate { return chars.char(byte) is some('+' | '-') }
@@ -82,7 +96,7 @@ spec fn Zoned.digit_byte(self, bytes: [u8], chars: Charset, index: Int) -> u8 {
 }
 
 spec fn Zoned.holds_minus(self, bytes: [u8], chars: Charset) -> Bool {
-  if not @numeric.is_signed { return false }
+  if not @numeric.is_signed or @holds_blank_zero(bytes, chars) { return false }
   byte = bytes[@sign_position()]
   if @sign.is_separate { return chars.char(byte) is some('-') }
   not is_digit_in(chars, byte) and (byte / 16) is 0xb | 0xd
@@ -100,6 +114,7 @@ pub fn Zoned.first_fault(self, bytes: [u8], chars: Charset) -> Fault? {
       and every at in 0..found.at { @is_sound(bytes, chars, at) }
   }
 
+  if @is_blank(bytes, chars) { return none }
   for at, byte in bytes {
     if read_part(byte, @role(at), chars) is none { return Fault { at, reason: @role(at).reason } }
   }
@@ -111,11 +126,17 @@ pub fn Zoned.decode(self, bytes: [u8], chars: Charset) -> Amount {
   require bytes.size == @size(), @first_fault(bytes, chars) is none
   claim result.digits.size == @numeric.digits and result.places == @numeric.places
   claim every index in 0..@numeric.digits {
-    chars.char(@digit_byte(bytes, chars, index)) == Char(result.digits[index])
+    if @holds_blank_zero(bytes, chars) {
+      result.digits[index] == '0'
+    } else {
+      chars.char(@digit_byte(bytes, chars, index)) == Char(result.digits[index])
+    }
   }
 
   claim (result.sign is :minus) == @holds_minus(bytes, chars)
   claim (result.sign is :unsigned) == not @numeric.is_signed
+
+  if @is_blank(bytes, chars) { return @numeric.amount("0".repeat(@numeric.digits), false) }
 
   var digits = "", is_negative = false
   for at, byte in bytes {

@@ -23,6 +23,7 @@ pub data Entry {
   picture: Text? = none,
   usage: Usage? = none,
   sign: SignPlace? = none,
+  is_blank_when_zero: Bool = false,
   occurs: Occurs? = none,
   redefines: Text? = none,
   rules: List<Rule> = [],
@@ -36,6 +37,7 @@ type Clause =
   | picture
   | usage(Usage)
   | sign
+  | blank
   | occurs
   | depending
   | redefines
@@ -52,13 +54,14 @@ table clause_of(word: Str) -> Clause? {
   "COMP" or "COMP-4" or "COMP-5" or "BINARY" => :usage(:binary)
   "COMPUTATIONAL" or "COMPUTATIONAL-4" or "COMPUTATIONAL-5" => :usage(:binary)
   "LEADING" or "TRAILING"                    => :sign
+  "BLANK"                                    => :blank
   "OCCURS"                                   => :occurs
   "DEPENDING"                                => :depending
   "REDEFINES"                                => :redefines
   "VALUE" or "VALUES"                        => :values
   "INDEXED" or "ASCENDING" or "DESCENDING"   => :names
   "USAGE" or "SIGN" or "IS" or "JUST" or "JUSTIFIED" or "RIGHT" => :noise
-  "BLANK" or "WHEN" or "ZERO" or "ZEROS" or "ZEROES" => :noise
+  "WHEN" or "ZERO" or "ZEROS" or "ZEROES"    => :noise
   "COMP-1" or "COMP-2" or "COMPUTATIONAL-1" or "COMPUTATIONAL-2" => :unsupported
   "COMP-6" or "COMP-N" or "COMP-X" or "DISPLAY-1" => :unsupported
   "COMPUTATIONAL-6" or "COMPUTATIONAL-N" or "COMPUTATIONAL-X" => :unsupported
@@ -185,6 +188,7 @@ fn parse_clause(edit words: Words, edit entry: Entry) {
     :picture | :usage(_) | :sign | :occurs | :redefines => {
       fail words.mistake("{word} repeats or contradicts an earlier clause")
     }
+    :blank => entry.is_blank_when_zero = true
     :depending => fail words.mistake("DEPENDING ON belongs just after the count of an OCCURS")
     :values => {
       for optional in ["IS", "ALL", "X"] { words.skip(optional) }

@@ -23,6 +23,12 @@ test "a SIGN clause gives the sign's place" {
   expect entries_of("05 A PIC S9 TRAILING.")[0].sign == SignPlace {}
 }
 
+test "each spelling of BLANK WHEN ZERO is known" {
+  clause = each("BLANK WHEN ZERO", "BLANK ZEROS", "BLANK WHEN ZEROES")
+  expect entries_of("05 PIC 9 {clause}.")
+    == [Entry { line: 1, level: 5, picture: "9", is_blank_when_zero: true }]
+}
+
 test "each spelling of a usage is known" {
   (usage, spellings) = each(
     (Usage.display, "DISPLAY"),
@@ -51,7 +57,7 @@ test "what doesn't affect the bytes is skipped" {
     "VALUE IS ALL '*'",
     "VALUE X'00'",
     "VALUE -1.5",
-    "BLANK WHEN ZERO",
+    "JUSTIFIED RIGHT",
     "ASCENDING KEY IS A INDEXED BY I J",
   )
   expect entries_of("05 A OCCURS 2 {extra} PIC X.\n88 IS-ON VALUE 'Y' 'Z'.\n66 B RENAMES A.")

@@ -32,7 +32,8 @@ fn node_of(entry: Entry, below: [Entry], outer: Defaults) -> Node {
   defaults = Defaults { usage: entry.usage else outer.usage, sign: entry.sign else outer.sign }
   if entry.picture is some(written) {
     if not below.is_empty() { fail entry.mistake("has both a picture and fields") }
-    picture = pictures.parse(entry.line, written, defaults.usage, defaults.sign)
+    picture =
+      pictures.parse(entry.line, written, defaults.usage, defaults.sign, entry.is_blank_when_zero)
     field = Field { picture, notation: written + defaults.usage.suffix }
     return Node { entry, size: picture.size(), body: :field(field) }
   }

@@ -1,4 +1,4 @@
-// Works out how a field is stored from its PICTURE, USAGE and SIGN clauses.
+// Works out how a field is stored from its PICTURE, USAGE, SIGN and BLANK clauses.
 import ../amount { Numeric }
 import ../mistake { Mistake }
 import ../picture { Picture, max_binary_digits }
@@ -17,7 +17,13 @@ data Run { symbol: u8, count: Length }
 // A picture with any of these is for people to read, so it's shown as text.
 const text_symbols = ascii_set("XAZB0/,.+-*$CRD")
 
-pub fn parse(line: Size, written: Str, usage: Usage, sign: SignPlace) -> Picture {
+pub fn parse(
+  line: Size,
+  written: Str,
+  usage: Usage,
+  sign: SignPlace,
+  is_blank_when_zero: Bool = false,
+) -> Picture {
   require not written.is_empty()  // No token is an empty word.
 
   unsupported = Mistake { line, message: "the picture {written} isn't supported" }
@@ -25,7 +31,7 @@ pub fn parse(line: Size, written: Str, usage: Usage, sign: SignPlace) -> Picture
 
   if numeric_of(runs) is some(numeric) {
     return match usage {
-      :display => :zoned(Zoned { numeric, sign })
+      :display => :zoned(Zoned { numeric, sign, is_blank_when_zero })
       :packed => :packed(numeric)
       :binary if numeric.digits <= max_binary_digits => :binary(numeric)
       :binary => fail Mistake { line, message: "COMP holds at most {max_binary_digits} digits" }
