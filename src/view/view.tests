@@ -159,6 +159,15 @@ test "n and p visit every problem in order, within and across records" {
   }
 }
 
+test "n goes on from an unknown type, after a look at its byte" {
+  expect screen_after("f]\r\rn").contains("Record 14 of 40")
+
+  // Here the type field comes after another problem.
+  source = "05 A PIC X.\n*@WHEN K = 1\n05 B REDEFINES A PIC 9. 05 M PIC 9. 05 K PIC 9."
+  file = file_of(source, [0xf1, 0x40, 0xf2])
+  expect frame_after("\r\rn", file).text().contains("Byte 0x40 at record offset 1,")
+}
+
 test "n and p say when there are no more problems" {
   expect screen_after("np").contains("There's no earlier problem.")
   expect screen_after("{end}\rn").contains("There's no later problem.")
