@@ -123,6 +123,24 @@ test "n goes to each problem in turn, and shows its byte and its offsets" (seed:
   expect browser.press("n").has("There's no later problem.")
 }
 
+test "looking at a problem's byte doesn't change where n and p go next" (seed: u64) {
+  var direct = Browser.new(seed), curious = Browser.new(seed)
+  problems = direct.records.sum(record => record.lines.count(line => line.blame is not none))
+  if problems == 0 { return }
+  start = if is_invalid(direct.records[0]) { "\r" } else { "\rn" }
+  _ = direct.press(start)
+  _ = curious.press(start)
+
+  steps = min(problems, 4)
+  for key in ("n".repeat(steps) + "p".repeat(steps)).chars {
+    look = if seed % 2 == 0 { "\r" } else { "\r\x1b" }
+    _ = direct.press("{key}")
+    _ = curious.press("{look}{key}")
+    expect curious.app.record == direct.app.record and curious.app.notice == direct.app.notice
+    if direct.app.notice.is_empty() { expect curious.app.cursor?.row == direct.app.cursor?.row }
+  }
+}
+
 test "o opens any byte of the file, whatever the records before it hold" (seed: u64, place: Size) {
   var browser = Browser.new(seed)
   contents = browser.records.flat_map(record => copy record.bytes)
