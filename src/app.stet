@@ -115,7 +115,7 @@ pub fn App.seek_problem(edit self, file: Dataset, direction: Direction) {
     not min(old @record, @record) < index < max(old @record, @record)
   }
 
-  if @cursor?.row is some(current) and @seek_in_record(file, current, direction) { return }
+  if @cursor?.anchor() is some(current) and @seek_in_record(file, current, direction) { return }
 
   position = match direction {
     :forward => file.invalid_before(@record + 1)
@@ -140,7 +140,7 @@ fn App.seek_in_record(edit self, file: Dataset, start: Size, direction: Directio
   var at = start + direction.step
   while 0 <= at < rows.size {
     if rows[at].problem is not none {
-      place.move_to(rows, at)
+      place.land_on(rows, at)
       return true
     }
 

@@ -7,6 +7,8 @@ pub type Cursor {
   pub readonly folded: Set<Size> = Set(),
   // An offset in the record, once the operator has gone down to the bytes. `row` holds that byte.
   pub readonly byte: Size? = none,
+  // The row that she went down from. Its offending byte may be in another, such as a type field.
+  came_from: Size? = none,
 }
 
 // A record opens at its first problem.
@@ -28,10 +30,18 @@ pub fn Cursor.visible_rows(self, rows: [Row]) -> List<Size> {
   visible
 }
 
+// The row that the next and the previous problem are counted from.
+pub fn Cursor.anchor(self) -> Size { @came_from else @row }
+
+// Does nothing if it's on that row already.
 pub fn Cursor.move_to(edit self, rows: [Row], at: Size) {
-  if at == @row { return }
+  if at != @row { @land_on(rows, at) }
+}
+
+pub fn Cursor.land_on(edit self, rows: [Row], at: Size) {
   @row = at
   @byte = none
+  @came_from = none
   for ancestor in ancestors(rows, at) { _ = @folded.swap_remove(ancestor) }
 }
 
@@ -53,7 +63,9 @@ pub fn Cursor.descend(edit self, rows: [Row]) {
 
   if @byte is not none { return }
   if has_children(rows, @row) { return @move_to(rows, @row + 1) }
+  start = @anchor()
   @move_to_byte(rows, rows[@row].landing_offset())
+  @came_from = start
 }
 
 pub fn Cursor.move_to_byte(edit self, rows: [Row], offset: Size) {
@@ -70,7 +82,8 @@ pub fn Cursor.leave_bytes(edit self) -> Bool { @byte.take() is not none }
 
 // Returns false if there's nothing above it in the record.
 pub fn Cursor.ascend(edit self, rows: [Row]) -> Bool {
-  @row = ancestors(rows, @row).last() else return false
+  parent = ancestors(rows, @row).last() else return false
+  @land_on(rows, parent)
   true
 }
 
