@@ -31,6 +31,9 @@ pub spec fn App.is_in(self, file: Dataset) -> Bool {
   @record < file.records.count() and (not @is_filtered or file.invalid.has(@record))
 }
 
+// The current record has just been opened, on its own outline.
+spec fn App.is_newly_open(self, file: Dataset) -> Bool { @cursor == Cursor.new(file.rows(@record)) }
+
 // The records that the list has, from top to bottom.
 spec fn App.listed(self, file: Dataset) -> [Int] {
   if @is_filtered { file.invalid } else { range_list(0, file.records.count()) }
@@ -66,6 +69,7 @@ pub fn App.position(self, file: Dataset) -> Size {
 pub fn App.select(edit self, file: Dataset, position: Size) {
   require position < @list_size(file)
   claim @is_filtered == old @is_filtered and @record == @listed(file)[position] and @is_in(file)
+  claim if @record != old @record and old @cursor is not none { @is_newly_open(file) }
 
   @move_to(file, @record_at(file, position))
 }
@@ -80,6 +84,8 @@ fn App.open(edit self, file: Dataset) { @cursor = Cursor.new(file.rows(@record))
 
 // Goes one level in: from the list to a record, and on through its groups to a field's bytes.
 pub fn App.descend(edit self, file: Dataset) {
+  claim if old @cursor is none { @is_newly_open(file) }
+
   rows = file.rows(@record)
   if edit @cursor is some(place) { place.descend(rows) } else { @open(file) }
 }
@@ -97,6 +103,9 @@ pub fn App.back(edit self) {
 // Moves to the record that's next to this one in the list.
 pub fn App.step(edit self, file: Dataset, direction: Direction) {
   claim if (old self).is_in(file) { @is_in(file) }
+  claim if (old self).is_in(file) {
+    @record == (@listed(file).get((old self).position(file) + direction.step) else old @record)
+  }
 
   position = @position(file) + direction.step
   if 0 <= position < @list_size(file) {
@@ -113,6 +122,13 @@ pub fn App.seek_problem(edit self, file: Dataset, direction: Direction) {
   // No invalid record is passed over.
   claim every index in file.invalid {
     not min(old @record, @record) < index < max(old @record, @record)
+  }
+
+  // From the list, it goes to an invalid record in that direction, if there is one.
+  claim every index in file.invalid {
+    if old @cursor is none and (index - old @record) * direction.step > 0 {
+      file.invalid.has(@record) and (@record - old @record) * direction.step > 0
+    }
   }
 
   if @cursor?.anchor() is some(current) and @seek_in_record(file, current, direction) { return }
@@ -172,7 +188,7 @@ pub fn App.go_to(edit self, file: Dataset, target: Target, typed: Str) {
   claim if target is :record
       and parse_number(typed) is some(number)
       and 1 <= number <= file.records.count() {
-    @record == number - 1 and @cursor is not none
+    @record == number - 1 and @is_newly_open(file)
   }
 
   claim if target is :offset

@@ -240,3 +240,38 @@ test "an amount that has no room ends in an ellipsis, and never looks like a sma
     expect width < 60 or amounts.size >= 2
   }
 }
+
+// The screen from the record's first field to its last, where nothing depends on its position.
+fn fields_after(keys: Str, file: Dataset) -> List<Text> {
+  lines = frame_after(keys, file).text().lines().map(line => copy line)
+  copy lines[2..lines.find_where(line => line.starts_with("╰")) else panic("it has no border")]
+}
+
+test "a record is browsed in the same way, however far into the file it is" {
+  sound = sample.bytes[..128]
+  before = each(101, 1100)
+  var contents = List<u8>()
+  for _ in 0..before { contents.extend(sound) }
+  var tail = copy sample.bytes
+  tail[17 * 128 + 40] = 0x40  // Record 18 now has two problems.
+  (near, far) = (sample.with_bytes(tail), sample.with_bytes(contents + tail))
+
+  // These have other overlays and problems than the records before them.
+  for number in [9, 18, 19, 31] {
+    for keys in ["", "\r", "{left}{left}\r", "{left}{right}{down}\r{down}", "n", "p", "]", "[n\r"] {
+      expect fields_after("g{before + number}\r{keys}", far)
+        == fields_after("g{number}\r{keys}", near)
+    }
+
+    expect fields_after("o{128 * (before + number) - 40}\r", far)
+      == fields_after("o{128 * number - 40}\r", near)
+  }
+}
+
+test "q quits from the list of keys too" {
+  var app = App.new(), session = ui.Session.new((80, 24))
+  file = sample.policies()
+  session.send_keys("?q", uses_alt: false)
+  _ = session.render((edit provider) => with ui.View = edit provider { show(edit app, file, "") })
+  expect session.has_quit()
+}
