@@ -6,6 +6,7 @@ import ../app { App }
 import ../charset
 import ../copybook/copybook
 import ../dataset { Dataset }
+import ../model/fields
 import ../model/layouts
 import ../model/samples { Line, Sample }
 import ./view
@@ -148,4 +149,51 @@ test "o opens any byte of the file, whatever the records before it hold" (seed: 
   byte = "Byte 0x{hex([contents[offset]])} at record offset {offset % browser.start(1)}"
   screen = browser.press("fo{offset}\r")
   expect screen.any(line => line.starts_with("{byte}, file offset {offset} "))
+}
+
+// Words that may be out of place in a copybook, or at the edge of what it allows.
+const stray_words: List<Text> = [
+  "",
+  ".",
+  "01",
+  "49",
+  "88",
+  "0",
+  "'",
+  "(",
+  "N1",
+  "FILLER",
+  "REDEFINES N1",
+  "OCCURS 2",
+  "OCCURS 72057594037927936",
+  "X(72057594037927935)",
+  "S9(36028797018963968)",
+  "9(18) COMP",
+  "DEPENDING ON N1",
+  "\n*@ALWAYS\n",
+  "\n*@WHEN N1 = 1\n",
+  "é",
+]
+
+test "a damaged copybook is refused, or else any bytes can be browsed through it" (
+  seed: u64,
+  contents: List<u8>,
+) {
+  var rng = random.new(seed)
+  source = layouts.any_layout(edit rng).copybook()
+  for _ in 0..5 {
+    var words = source.split(' ').map(word => copy word)
+    at = rng.below(words.size)
+    stray = fields.pick(edit rng, stray_words)
+    words[at] = if rng.chance(0.5) { stray } else { "{stray} {words[at]}" }
+    root = copybook.parse(words.join(" ")) catch e {
+      expect 1 <= e.line <= source.lines().size + 2
+      continue
+    }
+
+    file = Dataset.new(contents, root, ebcdic)
+    var browser = Browser { file, records: [], app: App.new(), session: ui.Session.new((80, 24)) }
+    screen = browser.press("\x1b[Fn\r\r\x1b[Fp\ro0\r")
+    expect contents.is_empty() or screen.any(line => line.contains("file offset 0 (0x00)"))
+  }
 }
