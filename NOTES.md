@@ -3,6 +3,9 @@
 ## Open questions
 - **What does a layout look like?** SPEC.md doesn't say. It's taken to be a COBOL copybook. A copybook can't say which overlay a type selects, so a comment of the form `*@WHEN FIELD = 'A'` does. A layout whose overlays have no such rule is refused, since reading it would be a guess.
 - **Who supplies the character table?** Either side may. EBCDIC code page 037 comes with the program, and `--table` names another.
+- **Can a record be longer than its layout?** It's taken not to be: the layout's size is the record length. A file that has padding, line endings or length words between records needs a FILLER for them. The alternative is an option for the length.
+- **Will a file ever have been converted to ASCII?** Text and plain digits are read through the table, but a sign that shares a digit's byte is read only as EBCDIC has it. So a converted `12L` is flagged, and isn't shown as -123. The alternative is to read those letters through the table too.
+- **Should an edited amount be checked?** One such as `ZZ9.99` is shown as text, so a letter in it doesn't make the record invalid. The alternative is to check it against its picture.
 
 ## Rules that always hold
 1. A record is read through the overlay that its type field selects. If the type is unknown, I'm told so, and no overlay is tried.
