@@ -107,6 +107,8 @@ pub fn App.step(edit self, file: Dataset, direction: Direction) {
     @record == (@listed(file).get((old self).position(file) + direction.step) else old @record)
   }
 
+  claim if @record != old @record and old @cursor is not none { @is_newly_open(file) }
+
   position = @position(file) + direction.step
   if 0 <= position < @list_size(file) {
     @select(file, position)
