@@ -1,29 +1,29 @@
 # Notes
 
 ## Open questions
-- **What does a layout look like?** SPEC.md doesn't say. It's taken to be a COBOL copybook. A copybook can't say which overlay a type selects, so a comment of the form `*@WHEN FIELD = 'A'` does. A layout whose overlays have no such rule is refused, since reading it would be a guess.
-- **Who supplies the character table?** Either side may. EBCDIC code page 037 comes with the program, and `--table` names another.
-- **Can a record be longer than its layout?** It's taken not to be: the layout's size is the record length. A file that has padding, line endings or length words between records needs a FILLER for them. The alternative is an option for the length.
-- **Will a file ever have been converted to ASCII?** Text and plain digits are read through the table, but a sign that shares a digit's byte is read only as EBCDIC has it. So a converted `12L` is flagged, and isn't shown as -123. The alternative is to read those letters through the table too.
-- **Should an edited amount be checked?** One such as `ZZ9.99` is shown as text, so a letter in it doesn't make the record invalid. The alternative is to check it against its picture.
+- **Can a search see a type field that only an overlay's heading shows?** The field may be declared in an overlay that wasn't selected, while the record still shows `by KIND "B"`. It's taken to be shown, so `KIND = 'B'` finds that record. The alternative is to test it there only when the type is unknown.
 
 ## Rules that always hold
 1. A record is read through the overlay that its type field selects. If the type is unknown, I'm told so, and no overlay is tried.
 2. An amount is shown exactly: every digit, its sign, and the point where the layout puts it.
 3. A damaged field is never shown as a value. I see its raw bytes, and the exact offset of the first bad one.
 4. A bad record never hides or shifts the next one. Every byte of the file is in a record that I can open.
-5. The filter shows every invalid record, and no other.
+5. The filter shows every invalid record, and no other. While a search is in force, that's among the records found.
 6. My files are never changed.
+7. A search finds every record whose fields, as I see them on opening it, pass its tests, and no other.
 
 ## Other rules
+- A layout is a COBOL copybook, in which a comment such as `*@WHEN FIELD = 'A'` says which overlay a type selects. One whose overlays have no such rule is refused.
+- The character table is EBCDIC code page 037, unless `--table` names another.
+- The layout's size is the record length. Padding, line endings or length words between records need a FILLER.
 - A text byte is invalid if the table has no printable character for it. A text field that's all 0x00 or all 0xFF is valid, and is shown as LOW-VALUES or HIGH-VALUES. A packed or zoned field of those, or of spaces, is invalid, except that a zoned field of just spaces is 0 if it's BLANK WHEN ZERO.
 - The signs A, C, E and F are plus, and B and D are minus. A minus in an unsigned packed field is invalid, and so is anything but a digit in an unsigned zoned field.
 - A signed amount always shows + or -, even for a stored minus zero. An unsigned one shows neither.
 - An amount that the screen has no room for ends in an ellipsis.
 - A packed field with an even number of digits is invalid unless its first half-byte is 0.
-- Zoned digits are read through the character table. A sign that shares a digit's byte is read from its high half, as in EBCDIC.
+- Zoned digits are read through the character table. A sign that shares a digit's byte is read from its high half, as in EBCDIC, so a `12L` that was converted to ASCII is flagged.
 - Any bytes are valid in a binary field. It's shown in full, even beyond its picture's digits.
-- An edited picture, such as `ZZ9.99`, is text. VALUE clauses and levels 66 and 88 are ignored.
+- An edited picture, such as `ZZ9.99`, is text, and isn't checked against its picture. VALUE clauses and levels 66 and 88 are ignored.
 - FILLER, the room that a short overlay leaves, and occurrences beyond the count may hold anything.
 - A text type is compared exactly, apart from trailing spaces, and a numeric one by its value. An overlay with no rule, beside ones that have rules, is never read.
 - A layout's lines may end in LF, CR LF, CR or NEL.
@@ -34,5 +34,13 @@
 - A damaged or out-of-range DEPENDING ON count makes the record invalid, and no occurrence is read. Without `TO`, the least count is 0.
 - Only FILLER may follow a DEPENDING ON in its record or overlay, and it can't be in a repeated group unless it's in an overlay there. Other layouts are refused, since compilers disagree on their offsets.
 - Bytes left over at the end of the file are one short, invalid record. Its outline stops where its bytes do, and a field that's cut off is reported as that, whatever its other bytes hold. If that field is a type or a count, what it controls isn't read.
-- The filter stays off if no record is invalid. Going to a valid record by its number or an offset turns it off.
+- The filter goes off or stays off, and says why, if no record is invalid, or none that the search found. Going to a valid record by its number or an offset turns it off.
+- A test in a search passes if any field of its name does, in a selected overlay and an occurrence within the count. Each test is judged separately.
+- A damaged or cut-off field passes no comparison, not even `<>`. An unknown type or a bad count still has its value. A field that comes after the one that's cut off isn't shown, so it isn't INVALID, unless it's a type or a count that's blamed.
+- Where text and numbers share a name, a comparison looks only at those of its own kind. LOW-VALUES and HIGH-VALUES are compared with text fields alone, and HAS finds nothing in them, not even `''`.
+- A search's number has its sign in front, and no commas. `.5` and `5.` are numbers.
+- A search is refused for an unknown name, a group, FILLER, or a test that suits no field of that name. An overlay's heading counts as a group, and a field that's never read as unknown.
+- A search that's refused or finds nothing changes nothing, and its text stays to be mended. One of just spaces is empty, and ends the search in force.
+- A new search always runs on the whole file, and leaves the filter on if it finds an invalid record. `]`, `[`, `n` and `p` keep to the records found. `g` or `o` to any other ends the search, and says so.
+- A found record's Contents begins with the first field that passed each test, once each, as in `SHARE(2,1) 0.625`, and goes on as usual. A valid one opens at the field that passed the first test.
 - The exit code is 0 after `q`, 130 after Ctrl-C, 1 if a file or the terminal can't be used, and 2 for a wrong command line.
