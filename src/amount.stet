@@ -73,6 +73,43 @@ pub fn Amount.to_int(self) -> Int? {
   @text().to_int()
 }
 
+// Reads a number as a person writes it, with or without a sign and a point.
+pub fn parse(text: Str) -> Amount? {
+  sign: Sign = match try text.get(0) {
+    '-' => :minus
+    '+' => :plus
+    else => :unsigned
+  }
+
+  (whole, after_point) = (if sign is :unsigned { text } else { text[1..] }).cut('.')
+  fraction = after_point else ""
+  digits = whole + fraction
+  if digits.is_empty() or not digits.bytes.all(digit => digit.is_digit()) { return none }
+  Amount { sign, digits, places: fraction.size }
+}
+
+pub type Order = less | equal | greater
+
+// Goes by value alone, so leading zeros, trailing zeros and the sign of a zero don't count.
+pub fn Amount.compare(self, other: Amount) -> Order {
+  whole = max(@whole_size(), other.whole_size())
+  for place in 1 - whole..max(@places, other.places) + 1 {
+    (mine, theirs) = (@signed_digit(place), other.signed_digit(place))
+    if mine < theirs { return :less }
+    if mine > theirs { return :greater }
+  }
+
+  :equal
+}
+
+fn Amount.whole_size(self) -> Size { @digits.size - @places }
+
+// Place 1 has the tenths, 0 the ones and -1 the tens. Those that aren't stored hold 0.
+fn Amount.signed_digit(self, place: Int) -> Int {
+  digit = Int(@digits.get(@whole_size() + place - 1) else '0') - '0'
+  if @sign is :minus { -digit } else { digit }
+}
+
 expect Amount { sign: :minus, digits: "0012340", places: 2 }.text() == "-123.40"
 expect Amount { sign: :plus, digits: "00005", places: 2 }.text() == "+0.05"
 expect Amount { sign: :unsigned, digits: "075", places: 3 }.text() == "0.075"
