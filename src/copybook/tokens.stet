@@ -179,7 +179,7 @@ fn split_line(line: Line) -> List<Kind> {
 }
 
 // Returns the literal that `text` starts with, and what follows it. Two quotes stand for one.
-fn cut_literal(text: Str) -> (Text, Str)? {
+pub fn cut_literal(text: Str) -> (Text, Str)? {
   quote = text[..1]
   var literal = "", rest = text[1..]
   loop {
