@@ -10,7 +10,7 @@ pub type Dataset {
   pub readonly records: Records,
   pub readonly chars: Charset,
   pub readonly invalid: List<Size>,
-  root: Item,
+  pub readonly root: Item,
 }
   claim @records.length == @root.size
   claim lists_the_invalid(@invalid, @records, @root, @chars)
@@ -63,13 +63,17 @@ fn has_problem(record: [u8], root: Item, chars: Charset) -> Bool {
 fn find_invalid(all: Records, root: Item, chars: Charset) -> List<Size> {
   claim lists_the_invalid(result, all, root, chars)
 
-  verdicts = parallel.filled_by(all.count(), index => has_problem(all.get(index), root, chars))
-  var invalid = List<Size>()
-  for index, is_invalid in verdicts {
-    if is_invalid { invalid.push(index) }
+  indexes_of(parallel.filled_by(all.count(), index => has_problem(all.get(index), root, chars)))
+}
+
+// The records whose verdict is true.
+pub fn indexes_of(verdicts: [Bool]) -> List<Size> {
+  var indexes = List<Size>()
+  for index, verdict in verdicts {
+    if verdict { indexes.push(index) }
   }
 
-  invalid
+  indexes
 }
 
 // How many invalid records come before this record.
