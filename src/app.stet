@@ -1,6 +1,7 @@
 // Where the operator is in the file, and how she moves. This module knows nothing about the screen.
 import ./cursor { Cursor }
 import ./dataset { Dataset }
+import ./search/search { Search }
 
 pub table Direction | step: Int | word: Str {
   forward           | 1         | "later"
@@ -13,16 +14,22 @@ pub table Target | noun: Str {
   offset         | "file offset"
 }
 
-pub type Dialog = help | go_to(target: Target, typed: Text)
+pub type Dialog =
+  | help
+  | go_to(target: Target, typed: Text)
+  // `reason` says why the text that was last entered didn't work.
+  | search(typed: Text, reason: Text)
 
 pub type App {
-  // While the filter is on, this is always an invalid record.
+  // This is always one that the list has, given the filter and the search.
   pub readonly record: Size = 0,
   pub readonly is_filtered: Bool = false,
+  // It's frozen because the app is copied at each key, and millions of records may have been found.
+  pub readonly search: Frozen<Search>? = none,
   // The place in that record if it's open, or none if the list is showing.
   pub cursor: Cursor? = none,
   pub dialog: Dialog? = none,
-  // Why the last key did nothing.
+  // Why the last key did nothing, or what else it did.
   pub notice: Text = "",
 }
 
@@ -36,34 +43,46 @@ spec fn App.is_newly_open(self, file: Dataset) -> Bool { @cursor == Cursor.new(f
 
 // The records that the list has, from top to bottom.
 spec fn App.listed(self, file: Dataset) -> [Int] {
-  if @is_filtered { file.invalid } else { range_list(0, file.records.count()) }
+  if @is_filtered { return @invalid(file) }
+  if @search is some(current) { current.found } else { range_list(0, file.records.count()) }
+}
+
+// The invalid records that the filter, n and p keep to.
+fn App.invalid(self, file: Dataset) -> [Size] {
+  if @search is some(current) { current.invalid } else { file.invalid }
+}
+
+// The list's records, or none if it has them all.
+fn App.shortlist(self, file: Dataset) -> [Size]? {
+  if @is_filtered { return @invalid(file) }
+  if @search is some(current) { current.found[..] } else { none }
 }
 
 pub fn App.new() -> App {
-  claim result.record == 0 and not result.is_filtered
+  claim result.record == 0 and not result.is_filtered and result.search is none
 
   App {}
 }
 
-// How many records the list has, given the filter.
+// How many records the list has, given the filter and the search.
 pub fn App.list_size(self, file: Dataset) -> Size {
   claim result == @listed(file).size
 
-  if @is_filtered { file.invalid.size } else { file.records.count() }
+  @shortlist(file)?.size else file.records.count()
 }
 
 pub fn App.record_at(self, file: Dataset, position: Size) -> Size {
   require position < @list_size(file)
   claim result == @listed(file)[position]
 
-  if @is_filtered { file.invalid[position] } else { position }
+  if @shortlist(file) is some(indexes) { indexes[position] } else { position }
 }
 
 // Where the current record is in the list.
 pub fn App.position(self, file: Dataset) -> Size {
   claim if @is_in(file) { @listed(file).get(result) == @record }
 
-  if @is_filtered { file.invalid_before(@record) } else { @record }
+  if @shortlist(file) is some(indexes) { dataset.count_before(indexes, @record) } else { @record }
 }
 
 pub fn App.select(edit self, file: Dataset, position: Size) {
@@ -122,25 +141,25 @@ pub fn App.seek_problem(edit self, file: Dataset, direction: Direction) {
   claim if (old self).is_in(file) { @is_in(file) }
 
   // No invalid record is passed over.
-  claim every index in file.invalid {
+  claim every index in @invalid(file) {
     not min(old @record, @record) < index < max(old @record, @record)
   }
 
   // From the list, it goes to an invalid record in that direction, if there is one.
-  claim every index in file.invalid {
+  claim every index in @invalid(file) {
     if old @cursor is none and (index - old @record) * direction.step > 0 {
-      file.invalid.has(@record) and (@record - old @record) * direction.step > 0
+      @invalid(file).has(@record) and (@record - old @record) * direction.step > 0
     }
   }
 
   if @cursor?.anchor() is some(current) and @seek_in_record(file, current, direction) { return }
 
   position = match direction {
-    :forward => file.invalid_before(@record + 1)
-    :backward => file.invalid_before(@record) - 1
+    :forward => dataset.count_before(@invalid(file), @record + 1)
+    :backward => dataset.count_before(@invalid(file), @record) - 1
   }
 
-  index = file.invalid.get(position) else {
+  index = @invalid(file).get(position) else {
     @notice = "There's no {direction.word} problem."
     return
   }
@@ -170,15 +189,37 @@ fn App.seek_in_record(edit self, file: Dataset, start: Size, direction: Directio
 
 pub fn App.toggle_filter(edit self, file: Dataset) {
   claim if (old self).is_in(file) { @is_in(file) }
-  claim if not file.invalid.is_empty() { @is_filtered != old @is_filtered }
+  claim if not @invalid(file).is_empty() { @is_filtered != old @is_filtered }
 
-  if file.invalid.is_empty() {
-    @notice = "No record is invalid."
+  if @invalid(file).is_empty() {
+    @notice = if @search is none {
+      "No record is invalid."
+    } else {
+      "No record that was found is invalid."
+    }
+
     return
   }
 
   @is_filtered = not @is_filtered
   @select(file, min(@position(file), @list_size(file) - 1))
+}
+
+// Puts a search in force, or ends the one in force if the text is blank.
+pub fn App.find(edit self, file: Dataset, typed: Str) {
+  if typed.is_blank() {
+    @search = none
+    return
+  }
+
+  @search = Frozen.of(Search.new(file, typed))
+  if @is_filtered and @invalid(file).is_empty() {
+    @is_filtered = false
+    @notice = "No record that was found is invalid, so the filter is off."
+  }
+
+  @cursor = none
+  @record = @record_at(file, 0)
 }
 
 // Opens a record by its number, or a byte by its offset in the file. A failed batch gives one of
@@ -213,8 +254,13 @@ pub fn App.go_to(edit self, file: Dataset, target: Target, typed: Str) {
   }
 }
 
-// Turns the filter off if it would hide the record.
+// Turns the filter off, or ends the search, if it would hide the record.
 fn App.jump(edit self, file: Dataset, index: Size) {
+  if @search is some(current) and not current.has(index) {
+    @search = none
+    @notice = "The search has ended, since it didn't find record {index + 1}."
+  }
+
   if not file.is_invalid(index) { @is_filtered = false }
   @record = index
   @open(file)

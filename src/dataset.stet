@@ -21,9 +21,13 @@ spec fn lists_the_invalid(invalid: [Size], records: Records, root: Item, chars: 
     invalid.has(index) == reading.is_flagged(record_lines(records.get(index), root, chars))
   })
     and (every index in invalid { index < records.count() })
-    and every at in 0..invalid.size {
-      every before in 0..at { invalid[before] < invalid[at] }
-    }
+    and is_ascending(invalid)
+}
+
+pub spec fn is_ascending(indexes: [Size]) -> Bool {
+  every at in 0..indexes.size {
+    every before in 0..at { indexes[before] < indexes[at] }
+  }
 }
 
 spec fn record_lines(record: [u8], root: Item, chars: Charset) -> [reading.Line] {
@@ -76,10 +80,11 @@ pub fn indexes_of(verdicts: [Bool]) -> List<Size> {
   indexes
 }
 
-// How many invalid records come before this record.
-pub fn Dataset.invalid_before(self, index: Int) -> Size {
-  claim result <= @invalid.size
-  claim every at, other in @invalid { (at < result) == (other < index) }
+// How many of these records, which are in file order, come before this one.
+pub fn count_before(indexes: [Size], index: Int) -> Size {
+  proved require is_ascending(indexes)
+  claim result <= indexes.size
+  claim every at, other in indexes { (at < result) == (other < index) }
 
-  @invalid.partition_point(other => other < index)
+  indexes.partition_point(other => other < index)
 }

@@ -76,6 +76,13 @@ test "a type field that only a heading shows is found there" {
   expect found_in(file, "V {each("= 1", "<> 2")}") == [2]
 }
 
+test "every record is judged, however the file is shared among the cores" {
+  count = each(0, 1, 255, 256, 257, 511, 512, 1000)
+  file = file_of("01 N PIC 9(4) COMP.", List.filled_by(count, at => (at + 1).hex(4)).join(""))
+  expect found_in(file, "N > 0") == List.filled_by(count, at => at + 1)
+  expect found_in(file, "N >= {count}") == if count == 0 { [] } else { [count] }
+}
+
 test "a search finds just the records whose stored values pass it" (seed: u64) {
   var rng = random.new(seed), records = List<Sample>()
   layout = layouts.any_layout(edit rng)

@@ -1,4 +1,4 @@
-// The list of keys, and the question of where to go.
+// The list of keys, and the questions of where to go and what to find.
 import extra/term_ui as ui
 import ../app { App, Target }
 import ../dataset { Dataset }
@@ -24,6 +24,7 @@ pub fn show(edit app: App, file: Dataset) {
     none => {}
     some(:help) => help(edit app)
     some(:go_to(target, typed)) => go_to(edit app, file, target, typed)
+    some(:search(typed, reason)) => search(edit app, file, typed, reason)
   }
 }
 
@@ -47,5 +48,20 @@ fn go_to(edit app: App, file: Dataset, target: Target, take typed: Text) {
     is_canceled = ui.is_pressed(:escape, help: "cancel")
     if is_entered and not typed.is_blank() { app.go_to(file, target, typed) }
     app.dialog = if is_entered or is_canceled { none } else { :go_to(target, typed) }
+  })
+}
+
+fn search(edit app: App, file: Dataset, take typed: Text, take reason: Text) {
+  ui.dialog("search", "Search", width: :fixed(68), () => {
+    is_entered =
+      ui.text_input("tests", edit typed, placeholder: "tests, such as PAID < 0 AND PREMIUM INVALID")
+    var is_done = ui.is_pressed(:escape, help: "cancel")
+    if is_entered {
+      is_done = true
+      app.find(file, typed) catch e { (is_done, reason) = (false, e.message) }
+    }
+
+    if not reason.is_empty() { ui.text(reason, style: look.warning) }
+    app.dialog = if is_done { none } else { :search(typed, reason) }
   })
 }

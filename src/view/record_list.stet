@@ -16,12 +16,19 @@ const columns = [
 // More fields than this wouldn't fit on a line.
 const previewed_fields = 40
 
+table title(is_filtered: Bool, has_search: Bool) -> Str {
+  false | false => "All records"
+  true  | false => "Invalid records"
+  false | true  => "Records found"
+  true  | true  => "Invalid records found"
+}
+
 // The cells of one record's line.
 data Summary { cells: [Text; 5], is_invalid: Bool }
 
 pub fn show(edit app: App, file: Dataset) {
   count = app.list_size(file)
-  kind = if app.is_filtered { "Invalid records" } else { "All records" }
+  kind = title(app.is_filtered, app.search is not none)
   ui.panel("{kind}: {app.position(file) + 1} of {count}", () => {
     var summaries = Map<Size, Summary>()  // This saves reading a record again for each column.
     selected = ui.table_list("records", columns, count, app.position(file), (position, column) => {

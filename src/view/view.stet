@@ -3,6 +3,7 @@ import extra/term_ui as ui
 import extra/tui { Run }
 import ../app { App }
 import ../dataset { Dataset }
+import ../search/search { Search }
 import ./byte_pane
 import ./dialogs
 import ./field_list
@@ -17,6 +18,7 @@ pub fn show(edit app: App, file: Dataset, title: Str) {
   })
 
   title_line(file, title)
+  if app.search is some(current) { search_line(current) }
   if file.records.count() == 0 {
     ui.panel("All records", height: :fill, () => ui.label("The file is empty."))
   } else {
@@ -53,6 +55,16 @@ fn title_line(file: Dataset, title: Str) {
   ui.styled_text(runs, wraps: false)
 }
 
+// The count comes first, so that a long search can't push it off the screen.
+fn search_line(current: Search) {
+  runs = [
+    Run { text: " {current.found.size} found", style: look.strong },
+    Run { text: " by {current.text.trim()}" },
+  ]
+
+  ui.column(height: :at_most(3), () => ui.styled_text(runs))
+}
+
 fn shared_keys(edit app: App, file: Dataset) {
   if ui.is_pressed(:enter, help: "open") or ui.is_pressed(:right) { app.descend(file) }
   if ui.is_pressed(:left) { app.ascend(file) }
@@ -63,6 +75,10 @@ fn shared_keys(edit app: App, file: Dataset) {
   if ui.is_pressed(:char('p')) { app.seek_problem(file, :backward) }
   if ui.is_pressed(:char('g')) { app.dialog = :go_to(:record, "") }
   if ui.is_pressed(:char('o')) { app.dialog = :go_to(:offset, "") }
+  if ui.is_pressed(:char('/'), help: "search") {
+    app.dialog = :search(app.search?.text else "", "")
+  }
+
   filter_help = if app.is_filtered { "show all" } else { "only invalid" }
   if ui.is_pressed(:char('f'), help: filter_help) { app.toggle_filter(file) }
 }
