@@ -42,5 +42,5 @@
 - A search is refused for an unknown name, a group, FILLER, or a test that suits no field of that name. An overlay's heading counts as a group, and a field that's never read as unknown.
 - A search that's refused or finds nothing changes nothing, and its text stays to be mended. One of just spaces is empty, and ends the search in force.
 - A new search always runs on the whole file, and leaves the filter on if it finds an invalid record. `]`, `[`, `n` and `p` keep to the records found. `g` or `o` to any other ends the search, and says so.
-- A found record's Contents begins with the first field that passed each test, once each, as in `SHARE(2,1) 0.625`, and goes on as usual. A valid one opens at the field that passed the first test.
+- A found record's Contents begins with the first field that passed each test, once each, as in `SHARE(2,1) 0.625`, and then has its other problems or its usual values. A valid one opens at the field that passed the first test.
 - The exit code is 0 after `q`, 130 after Ctrl-C, 1 if a file or the terminal can't be used, and 2 for a wrong command line.

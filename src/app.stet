@@ -39,7 +39,7 @@ pub spec fn App.is_in(self, file: Dataset) -> Bool {
 }
 
 // The current record has just been opened, on its own outline.
-spec fn App.is_newly_open(self, file: Dataset) -> Bool { @cursor == Cursor.new(file.rows(@record)) }
+spec fn App.is_newly_open(self, file: Dataset) -> Bool { @cursor == @new_cursor(file) }
 
 // The records that the list has, from top to bottom.
 spec fn App.listed(self, file: Dataset) -> [Int] {
@@ -99,7 +99,15 @@ fn App.move_to(edit self, file: Dataset, index: Size) {
   if @cursor is not none { @open(file) }
 }
 
-fn App.open(edit self, file: Dataset) { @cursor = Cursor.new(file.rows(@record)) }
+fn App.open(edit self, file: Dataset) { @cursor = @new_cursor(file) }
+
+// In a search, a valid record opens at the field that passed the first test.
+fn App.new_cursor(self, file: Dataset) -> Cursor {
+  rows = file.rows(@record)
+  current = @search else return Cursor.new(rows)
+  start = current.criteria[0].first_row(rows, file.records.get(@record), file.chars)
+  Cursor.new(rows, start else panic("the current record was found"))
+}
 
 // Goes one level in: from the list to a record, and on through its groups to a field's bytes.
 pub fn App.descend(edit self, file: Dataset) {

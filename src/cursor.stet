@@ -11,13 +11,14 @@ pub type Cursor {
   came_from: Size? = none,
 }
 
-// A record opens at its first problem.
-pub fn Cursor.new(rows: [Row]) -> Cursor {
+// A record opens at its first problem, or at the row `start` if it has none.
+pub fn Cursor.new(rows: [Row], start: Size = 0) -> Cursor {
+  claim if rows.all(row => row.problem is none) { result.row == start }
   claim every at, row in rows {
     if row.problem is not none { result.row <= at and rows[result.row].problem is not none }
   }
 
-  Cursor { row: rows.find_where(row => row.problem is not none) else 0 }
+  Cursor { row: rows.find_where(row => row.problem is not none) else start }
 }
 
 pub fn Cursor.visible_rows(self, rows: [Row]) -> List<Size> {

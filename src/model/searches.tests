@@ -1,7 +1,7 @@
 // Makes up searches, and judges them by what the writer of each record says it should show.
 import random { Rng }
 import ./fields { pick }
-import ./samples { Sample }
+import ./samples { Need, Sample }
 
 pub data Wanted { tests: List<Test> }
 
@@ -22,7 +22,7 @@ pub fn any_search(edit rng: Rng, records: [Sample]) -> Wanted? {
       }
 
       if line.shown is some(shown) {
-        candidates.push(test_near(edit rng, name_at(record, at), shown))
+        candidates.push(test_near(edit rng, need_at(record, at).field, shown))
       }
     }
   }
@@ -33,9 +33,9 @@ pub fn any_search(edit rng: Rng, records: [Sample]) -> Wanted? {
   Wanted { tests }
 }
 
-// The field whose value a line shows. For an overlay's heading, that's the type field.
-fn name_at(record: Sample, at: Size) -> Text {
-  record.needs[at]?.field else panic("a value comes from some field's bytes")
+// The field that a line's value or problem comes from. For a heading, that's its type or its count.
+fn need_at(record: Sample, at: Size) -> Need {
+  record.needs[at] else panic("that line shows no field")
 }
 
 fn is_number(shown: Str) -> Bool {
@@ -69,6 +69,46 @@ const wordings: List<Text> = [`"A"`, `""`, "LOW-VALUES", "HIGH-VALUES"]
 
 pub fn Wanted.finds(self, record: Sample) -> Bool {
   @tests.all(each => each.first_line(record) is not none)
+}
+
+// The line that a valid record opens at. A field's own line is better than a heading that shows it.
+pub fn Wanted.opening_line(self, record: Sample) -> Size {
+  first = @tests[0].first_line(record) else panic("the record wasn't found")
+  need = need_at(record, first)
+  record.lines.find_where(
+    line => line.shown is not none
+      and line.label.cut('(').0 == need.field
+      and line.start == need.start
+  ) else first
+}
+
+// What a found record's Contents begins with.
+pub fn Wanted.evidence(self, record: Sample) -> List<Text> {
+  var seen = Set<(Text, Size)>(), texts = List<Text>()
+  for each in @tests {
+    at = each.first_line(record) else panic("the record wasn't found")
+    (line, start) = (record.lines[at], need_at(record, at).start)
+    if seen.has((each.field, start)) { continue }
+    seen.add((each.field, start))
+
+    // A field is in the occurrences whose bytes hold it.
+    numbers = record.lines[..at + 1]
+      .filter(
+        outer => outer.start <= start < outer.start + outer.size
+          and not outer.label.starts_with("(")
+      )
+      .filter_map(outer => outer.label.cut('(').1.map(rest => copy rest.trim_suffix(")")))
+    subscripts = if numbers.is_empty() { "" } else { "({numbers.join(",")})" }
+    finding = if each.verb == "INVALID" {
+      line.blame.map(blame => "✗ {blame.reason.title}")
+    } else {
+      copy line.shown
+    }
+
+    texts.push("{each.field}{subscripts} {finding else panic("it passed")}")
+  }
+
+  texts
 }
 
 fn Test.first_line(self, record: Sample) -> Size? {

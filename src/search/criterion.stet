@@ -71,3 +71,12 @@ pub fn Criterion.passes(self, row: Row, record: [u8], chars: Charset) -> Bool {
 
   value is some(held) and @check.accepts(held)
 }
+
+// The row of the first field that passes. It's a heading only if the field's own row doesn't pass.
+pub fn Criterion.first_row(self, rows: [Row], record: [u8], chars: Charset) -> Size? {
+  first = try rows.find_where(row => @passes(row, record, chars))
+  :choice(_, span) = rows[first].content else return first
+  rows.find_where(
+    row => row.span == span and row.content is :field(_) and @passes(row, record, chars)
+  ) else first
+}

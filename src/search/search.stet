@@ -10,7 +10,7 @@ pub type Search {
   pub readonly found: List<Size>,
   // The invalid records among those found.
   pub readonly invalid: List<Size>,
-  criteria: List<Criterion>,
+  pub readonly criteria: List<Criterion>,
 }
   claim dataset.is_ascending(@found) and dataset.is_ascending(@invalid)
 

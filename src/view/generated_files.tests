@@ -9,6 +9,7 @@ import ../dataset { Dataset }
 import ../model/fields
 import ../model/layouts
 import ../model/samples { Line, Sample }
+import ../model/searches
 import ./view
 
 const ebcdic = charset.cp037()
@@ -149,6 +150,32 @@ test "o opens any byte of the file, whatever the records before it hold" (seed: 
   byte = "Byte 0x{hex([contents[offset]])} at record offset {offset % browser.start(1)}"
   screen = browser.press("fo{offset}\r")
   expect screen.any(line => line.starts_with("{byte}, file offset {offset} "))
+}
+
+test "a search lists each record found with its evidence, and opens it at the right row" (
+  seed: u64,
+) {
+  var browser = Browser.new(seed), rng = random.new(seed +% 1)
+  browser.session = ui.Session.new((260, 20))
+  records = copy browser.records
+  wanted = searches.any_search(edit rng, records) else return
+  found = [0, 1, 2].filter(index => wanted.finds(records[index]))
+  screen = browser.press("/{wanted.text()}\r")
+  if found.is_empty() {
+    expect screen.any(line => line.contains("No record was found.")) and browser.app.search is none
+    return
+  }
+
+  lines = listed(screen[2..])
+  expect lines.size == found.size
+  for position, index in found {
+    record = records[index]
+    expect lines[position].starts_with("{index + 1} {browser.start(index)} ")
+    expect "{lines[position]} ".contains(" {squeezed(wanted.evidence(record).join(" "))} ")
+    _ = browser.press(if position == 0 { "\r" } else { "]" })
+    row = record.lines.find_where(line => line.blame is not none) else wanted.opening_line(record)
+    expect browser.app.record == index and browser.app.cursor?.row == row
+  }
 }
 
 // Words that may be out of place in a copybook, or at the edge of what it allows.

@@ -3,6 +3,8 @@ import extra/term_ui as ui
 import ../app { App }
 import ../dataset { Dataset }
 import ../outline { Row }
+import ../search/criterion { Criterion }
+import ../search/evidence { Evidence }
 import ./look
 
 const columns = [
@@ -33,7 +35,10 @@ pub fn show(edit app: App, file: Dataset) {
     var summaries = Map<Size, Summary>()  // This saves reading a record again for each column.
     selected = ui.table_list("records", columns, count, app.position(file), (position, column) => {
       index = app.record_at(file, position)
-      summary = summaries.get_or_insert_by(index, () => summarize(file, index))
+      summary = summaries.get_or_insert_by(
+        index,
+        () => summarize(file, index, app.search?.criteria[..] else []),
+      )
       style = if summary.is_invalid { look.damaged } else { look.plain }
       ui.label(summary.cells[column], style: style, align: columns[column].align)
     })
@@ -42,8 +47,10 @@ pub fn show(edit app: App, file: Dataset) {
   })
 }
 
-fn summarize(file: Dataset, index: Size) -> Summary {
+// `criteria` are the tests of the search in force, if there is one.
+fn summarize(file: Dataset, index: Size, criteria: [Criterion]) -> Summary {
   rows = file.rows(index)
+  found_by = evidence.of_record(criteria, rows, file.records.get(index), file.chars)
   fields = rows.filter(row => row.content is :field(_))
   var values = fields.first_items(previewed_fields).map(row => {
     row.value(file.records.get(index), file.chars)?.shown() else "✗"
@@ -52,14 +59,23 @@ fn summarize(file: Dataset, index: Size) -> Summary {
   first = if values.is_empty() { "" } else { values.remove(0) }
   var problems = rows
     .filter_map(row => row.problem)
+    .filter(problem => not found_by.any(each => each.finding == :problem(problem)))
     .first_items(previewed_fields)
     .map(problem => { "✗ {problem.field}: {problem.fault.reason.title}" })
 
   problems.dedup()  // A damaged type field or count is also blamed by what it controls.
-  is_invalid = not problems.is_empty()
-  contents = if is_invalid { problems.join("  ") } else { values.join(" ") }
+  is_invalid = rows.any(row => row.problem is not none)
+  usual: List<Text> = if is_invalid { problems } else { [values.join(" ")] }
+  contents = (found_by.map(evidence_text) + usual).join("  ")
   cells = ["{index + 1}", "{file.records.start(index)}", first_overlay(rows), first, contents]
   Summary { cells, is_invalid }
+}
+
+fn evidence_text(found: Evidence) -> Text {
+  match found.finding {
+    :value(value) => "{found.label} {value.shown()}"
+    :problem(problem) => "{found.label} ✗ {problem.fault.reason.title}"
+  }
 }
 
 fn first_overlay(rows: [Row]) -> Text {

@@ -106,6 +106,34 @@ test "an empty search ends the one in force, and keeps the place" {
   expect after(ending).lines == after("").lines
 }
 
+// The selected line of the list, from its Contents on.
+fn contents_after(keys: Str) -> Text {
+  var operator = Operator { session: ui.Session.new((200, 24)) }
+  operator.press(keys)
+  operator.selection.words().list()[4..].join(" ")
+}
+
+test "Contents begins with the first field that passed each test, once each" {
+  expect contents_after("/PAID < 0\r").starts_with(`PAID(2) -153.10 "H" "NAKAMURA" `)
+  expect contents_after("/PAID < 0 AND PAID > 0 AND PAID < -1\r")
+    .starts_with(`PAID(2) -153.10 PAID(1) +246.90 "H" `)
+  expect contents_after("/PREMIUM > 0 AND POLICY-TYPE = 'M'\r")
+    == `PREMIUM +675.75 POLICY-TYPE "M" ✗ POLICY-TYPE: unknown type`
+}
+
+test "Contents has a problem that a record was found by just once" {
+  expect contents_after("/PAID INVALID\r") == "PAID(2) ✗ bad sign"
+  expect contents_after("/CLAIM-COUNT INVALID AND CLAIM-COUNT = 7\r") == "CLAIM-COUNT ✗ bad count"
+}
+
+test "a valid record opens at the field that passed the first test, however it's reached" {
+  operator = after("/PAID < 0 AND PREMIUM > 0\r{each("\r", "]\r[", "]g2\r")}")
+  expect operator.selection == "PAID 105 5 S9(7)V99 COMP-3 -153.10"
+  expect operator.sees("CLAIM(2) › PAID") and operator.sees("record offset 105,")
+  expect after("{homes}\r").selection.starts_with("POLICY-TYPE 8 ")
+  expect after("{homes}g3\r").selection.starts_with("▾ POLICY 0 ")
+}
+
 test "a new search runs on the whole file" {
   expect after("{homes}/{erase}PAID < 0\r").listed() == [2, 3]
 }

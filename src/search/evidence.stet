@@ -1,0 +1,52 @@
+// The fields that a record was found by.
+import ../charset { Charset }
+import ../cursor
+import ../outline { Problem, Row }
+import ../picture { Value }
+import ./criterion { Criterion }
+
+// `label` is the field's name and its occurrences, and `start` is its offset in the record.
+pub data Evidence { label: Text, start: Size, finding: Finding }
+pub type Finding = value(Value) | problem(Problem)
+
+// The first field that passed each test, once each. The record has to have been found.
+pub fn of_record(
+  criteria: [Criterion],
+  rows: [Row],
+  record: [u8],
+  chars: Charset,
+) -> List<Evidence> {
+  from rows
+
+  var all = List<Evidence>()
+  for criterion in criteria {
+    at = criterion.first_row(rows, record, chars) else panic("the record passed every test")
+    row = rows[at]
+    label = criterion.field + subscripts(rows, at)
+    next = if criterion.check is :invalid and row.problem is some(problem) {
+      Evidence { label, start: problem.span.start, finding: :problem(problem) }
+    } else {
+      value = row.value(record, chars) else row.type_value(record, chars) else panic("it passed")
+      span = if row.content is :choice(_, type_span) { type_span } else { row.span }
+      Evidence { label, start: span.start, finding: :value(value) }
+    }
+
+    if not all.any(each => each.label == label and each.start == next.start) { all.push(next) }
+  }
+
+  all
+}
+
+// The occurrences of the field that a row stands for, outermost first, as in (2,1).
+fn subscripts(rows: [Row], at: Size) -> Text {
+  var numbers = (cursor.ancestors(rows, at) + [at]).filter_map(each => rows[each].occurrence)
+
+  // A type field or a count may be outside some of the repeats that its heading is in.
+  match rows[at].content {
+    :choice(field, _) => numbers.truncate(field.repeats)
+    :repeat(repeat) => if repeat.counter is some(field) { numbers.truncate(field.repeats) }
+    :field(_) | :unread | :group => {}
+  }
+
+  if numbers.is_empty() { "" } else { "({numbers.map(number => "{number}").join(",")})" }
+}
