@@ -1,5 +1,5 @@
 // Types into the built program, PROGRAM, on a terminal of its own: first with the example, and then
-// with a long file and with the widest record that a mainframe allows.
+// with long files and with the widest record that a mainframe allows.
 import exec
 import io
 import settings
@@ -53,10 +53,27 @@ fn main() {
   long.extend(policies[384..512])
   browse(policy_layout, long, [("", "· 1 invalid"), ("f\r\r", "file offset 128000035")])
 
+  // Two million policies, of which one in fifty has a blank BALANCE, and the last a bad PREMIUM.
+  var blanks = List<u8>()
+  for _ in 0..2_000_000 { blanks.extend(policies[..128]) }
+  for index in 0..2_000_000 by 50 {
+    for offset in 46..53 { blanks[128 * index + offset] = 0x40 }
+  }
+
+  blanks[blanks.size - 128 + 35] = 0x4f
+  browse(policy_layout, blanks, [
+    ("", "· 40001 invalid"),
+    ("/PREMIUM > 0\r", "1999999 found by PREMIUM > 0"),
+    ("]".repeat(200), "Records found: 201 of 1999999"),
+    ("f", "Invalid records found: 5 of 40000"),
+    ("/\x15PREMIUM INVALID\r\r\r", "file offset 255999907"),
+  ])
+
   var wide = List.filled(100 * 32_760, u8(0xf1))
   wide[wide.size - 1] = 0x40
   browse("01 DIGIT PIC 9 OCCURS 32760.", wide, [
     ("", "· 1 invalid"),
     ("f\r\r", "file offset 3275999"),
+    ("/DIGIT INVALID\r", "DIGIT(32760) ✗ bad digit"),
   ])
 }

@@ -16,6 +16,12 @@ const keys: List<(Text, Text)> = [
   ("] [", "next or previous record"),
   ("g", "go to a record, counting from 1"),
   ("o", "go to a file offset, counting from 0"),
+  ("/", "search; an empty one ends the search"),
+  ("  FIELD = VALUE, or <>", "number, 'TEXT', LOW-VALUES, HIGH-VALUES"),
+  ("  FIELD < NUMBER", "also <=, > and >="),
+  ("  FIELD HAS 'TEXT'", "that text, anywhere in the field"),
+  ("  FIELD INVALID", "a field that's blamed for a problem"),
+  ("  TEST AND TEST", "records that pass both"),
   ("q", "quit"),
 ]
 

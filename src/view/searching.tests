@@ -179,6 +179,19 @@ test "g and o end the search only by going to a record that it didn't find" {
   expect after("{homes}g41\r").sees("Records found: 1 of 13")
 }
 
+test "the key help has / and its forms, and none of it is cut off" {
+  hints = copy after(each("", "\r", "f\r")).lines[23]
+  expect hints.starts_with("enter open") and hints.contains("/ find") and hints.ends_with("q quit")
+  help = after("g1\r?")
+  for form in [
+    "/ search", "= VALUE, or <>", "<=, > and >=", "HAS 'TEXT'", "INVALID", " AND ", "q quit",
+  ] {
+    expect help.sees(form)
+  }
+
+  expect not help.sees("…")
+}
+
 const steps: List<Text> = [
   homes,
   "/{erase}PAID < 0\r",

@@ -75,9 +75,7 @@ fn shared_keys(edit app: App, file: Dataset) {
   if ui.is_pressed(:char('p')) { app.seek_problem(file, :backward) }
   if ui.is_pressed(:char('g')) { app.dialog = :go_to(:record, "") }
   if ui.is_pressed(:char('o')) { app.dialog = :go_to(:offset, "") }
-  if ui.is_pressed(:char('/'), help: "search") {
-    app.dialog = :search(app.search?.text else "", "")
-  }
+  if ui.is_pressed(:char('/'), help: "find") { app.dialog = :search(app.search?.text else "", "") }
 
   filter_help = if app.is_filtered { "show all" } else { "only invalid" }
   if ui.is_pressed(:char('f'), help: filter_help) { app.toggle_filter(file) }
