@@ -11,6 +11,9 @@ pub type Dataset {
   pub readonly chars: Charset,
   pub readonly invalid: List<Size>,
   pub readonly root: Item,
+  // Enough rows for most outlines. In a key's handler, growing each one would double a search's
+  // time.
+  row_room: Size,
 }
   claim @records.length == @root.size
   claim lists_the_invalid(@invalid, @records, @root, @chars)
@@ -39,7 +42,8 @@ pub fn Dataset.new(take bytes: List<u8>, take root: Item, chars: Charset) -> Dat
 
   all = Records { bytes, length: root.size }
   invalid = find_invalid(all, root, chars)
-  Dataset { records: all, chars, invalid, root }
+  row_room = if all.count() == 0 { 0 } else { 2 * outline.of_record(root, all.get(0), chars).size }
+  Dataset { records: all, chars, invalid, root, row_room }
 }
 
 // The reader is given this record's bytes alone, so no other record can affect it.
@@ -47,7 +51,7 @@ pub fn Dataset.rows(self, index: Size) -> List<Row> {
   require index < @records.count()
   claim outline.lines_of(result) == record_lines(@records.get(index), @root, @chars)
 
-  outline.of_record(@root, @records.get(index), @chars)
+  outline.of_record(@root, @records.get(index), @chars, @row_room)
 }
 
 pub fn Dataset.is_invalid(self, index: Size) -> Bool {

@@ -78,7 +78,8 @@ pub spec fn Row.line(self) -> reading.Line {
 pub spec fn lines_of(rows: [Row]) -> [reading.Line] { rows.map(row => row.line()) }
 
 // A damaged field doesn't stop the reading. The outline of a short record stops where its bytes do.
-pub fn of_record(root: Item, record: [u8], chars: Charset) -> List<Row> {
+// `room` is how many rows to allocate at the start.
+pub fn of_record(root: Item, record: [u8], chars: Charset, room: Size = 0) -> List<Row> {
   claim lines_of(result) == reading.lines(root, 0, [0], Source { record, chars })
 
   // A record that's missing bytes never passes for a sound one, whatever is read of it.
@@ -92,6 +93,7 @@ pub fn of_record(root: Item, record: [u8], chars: Charset) -> List<Row> {
   }
 
   var reader = Reader { record, chars }
+  reader.rows.reserve(room)
   reader.add_item(root, 0, 0)
   proof reading.short_is_flagged(root, 0, [0], Source { record, chars })
   reader.rows
