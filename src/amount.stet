@@ -88,12 +88,29 @@ pub fn parse(text: Str) -> Amount? {
   Amount { sign, digits, places: fraction.size }
 }
 
+// The exact difference, in units of the last decimal place that either amount has.
+pub spec fn Amount.minus(self, other: Amount) -> Int {
+  places = max(@places, other.places)
+  with_zeros(@units(), places - @places) - with_zeros(other.units(), places - other.places)
+}
+
+spec fn with_zeros(number: Int, zeros: Int) -> Int {
+  if zeros <= 0 { number } else { 10 * with_zeros(number, zeros - 1) }
+}
+
 pub type Order = less | equal | greater
 
 // Goes by value alone, so leading zeros, trailing zeros and the sign of a zero don't count.
 pub fn Amount.compare(self, other: Amount) -> Order {
-  whole = max(@whole_size(), other.whole_size())
-  for place in 1 - whole..max(@places, other.places) + 1 {
+  claim (result is :less) == (@minus(other) < 0), (result is :greater) == (@minus(other) > 0)
+
+  (whole, places) = (max(@whole_size(), other.whole_size()), max(@places, other.places))
+  proof all_digits_give_the_value(self, places)
+  proof all_digits_give_the_value(other, places)
+  for place in 1 - whole..places + 1 {
+    invariant @up_to(place - 1) == other.up_to(place - 1)
+
+    proof first_difference_decides(self, other, place, places)
     (mine, theirs) = (@signed_digit(place), other.signed_digit(place))
     if mine < theirs { return :less }
     if mine > theirs { return :greater }
@@ -106,8 +123,61 @@ fn Amount.whole_size(self) -> Size { @digits.size - @places }
 
 // Place 1 has the tenths, 0 the ones and -1 the tens. Those that aren't stored hold 0.
 fn Amount.signed_digit(self, place: Int) -> Int {
+  claim result == @signed(digit_at(@digits.bytes, @whole_size() + place - 1))
+
   digit = Int(@digits.get(@whole_size() + place - 1) else '0') - '0'
   if @sign is :minus { -digit } else { digit }
+}
+
+spec fn Amount.signed(self, magnitude: Int) -> Int {
+  if @sign is :minus { -magnitude } else { magnitude }
+}
+
+spec fn digit_at(digits: [u8], at: Int) -> Int {
+  if 0 <= at < digits.size { digit_of(digits[at]) } else { 0 }
+}
+
+// The number that the first `count` digits spell, with zeros for any that are missing.
+spec fn leading(digits: [u8], count: Int) -> Int {
+  claim result >= 0
+
+  if count <= 0 {
+    0
+  } else {
+    10 * leading(digits, count - 1) + digit_at(digits, count - 1)
+  }
+}
+
+// The amount without the digits after this place, and in units of it.
+spec fn Amount.up_to(self, place: Int) -> Int {
+  @signed(leading(@digits.bytes, @whole_size() + place))
+}
+
+proof fn leading_is_a_prefix(digits: [u8], count: Int) {
+  require 0 <= count <= digits.size
+  claim leading(digits, count) == value_of_digits(digits[..count], 10)
+
+  if count > 0 { leading_is_a_prefix(digits, count - 1) }
+}
+
+proof fn all_digits_give_the_value(number: Amount, places: Int) {
+  require places >= number.places
+  claim number.up_to(places) == with_zeros(number.units(), places - number.places)
+
+  if places > number.places {
+    all_digits_give_the_value(number, places - 1)
+  } else {
+    leading_is_a_prefix(number.digits.bytes, number.digits.size)
+  }
+}
+
+proof fn first_difference_decides(left: Amount, right: Amount, place: Int, last: Int) {
+  require place <= last
+  decreases last - place
+  claim if left.up_to(place) < right.up_to(place) { left.up_to(last) < right.up_to(last) }
+  claim if left.up_to(place) > right.up_to(place) { left.up_to(last) > right.up_to(last) }
+
+  if place < last { first_difference_decides(left, right, place, last - 1) }
 }
 
 expect Amount { sign: :minus, digits: "0012340", places: 2 }.text() == "-123.40"

@@ -33,13 +33,20 @@ pub type App {
   pub notice: Text = "",
 }
 
-// The current record is in the file, and the filter doesn't hide it.
+// The current record is in the file, and neither the filter nor a search of this file hides it.
 pub spec fn App.is_in(self, file: Dataset) -> Bool {
-  @record < file.records.count() and (not @is_filtered or file.invalid.has(@record))
+  @record < file.records.count()
+    and (not @is_filtered or file.invalid.has(@record))
+    and if @search is some(current) { current.is_of(file) and current.found.has(@record) }
 }
 
 // The current record has just been opened, on its own outline.
-spec fn App.is_newly_open(self, file: Dataset) -> Bool { @cursor == @new_cursor(file) }
+spec fn App.is_newly_open(self, file: Dataset) -> Bool {
+  (rows, record) = (file.rows(@record), file.records.get(@record))
+  current = @search else return @cursor == Cursor.new(rows)
+  current.criteria[0].first_row(rows, record, file.chars) is some(start)
+    and @cursor == Cursor.new(rows, start)
+}
 
 // The records that the list has, from top to bottom.
 spec fn App.listed(self, file: Dataset) -> [Int] {
@@ -49,6 +56,12 @@ spec fn App.listed(self, file: Dataset) -> [Int] {
 
 // The invalid records that the filter, n and p keep to.
 fn App.invalid(self, file: Dataset) -> [Size] {
+  claim if @is_in(file) {
+    every index in 0..file.records.count() {
+      result.has(index) == (file.invalid.has(index) and (@search?.found.has(index) else true))
+    }
+  }
+
   if @search is some(current) { current.invalid } else { file.invalid }
 }
 
@@ -87,7 +100,10 @@ pub fn App.position(self, file: Dataset) -> Size {
 
 pub fn App.select(edit self, file: Dataset, position: Size) {
   require position < @list_size(file)
-  claim @is_filtered == old @is_filtered and @record == @listed(file)[position] and @is_in(file)
+  claim @is_filtered == old @is_filtered
+    and @search == old @search
+    and @record == @listed(file)[position]
+  claim if @search is none or (old self).is_in(file) { @is_in(file) }
   claim if @record != old @record and old @cursor is not none { @is_newly_open(file) }
 
   @move_to(file, @record_at(file, position))
@@ -130,6 +146,7 @@ pub fn App.back(edit self) {
 // Moves to the record that's next to this one in the list.
 pub fn App.step(edit self, file: Dataset, direction: Direction) {
   claim if (old self).is_in(file) { @is_in(file) }
+  claim @search == old @search
   claim if (old self).is_in(file) {
     @record == (@listed(file).get((old self).position(file) + direction.step) else old @record)
   }
@@ -147,6 +164,7 @@ pub fn App.step(edit self, file: Dataset, direction: Direction) {
 // Moves to the next problem in the open record, or else to the next invalid record.
 pub fn App.seek_problem(edit self, file: Dataset, direction: Direction) {
   claim if (old self).is_in(file) { @is_in(file) }
+  claim @search == old @search
 
   // No invalid record is passed over.
   claim every index in @invalid(file) {
@@ -197,6 +215,7 @@ fn App.seek_in_record(edit self, file: Dataset, start: Size, direction: Directio
 
 pub fn App.toggle_filter(edit self, file: Dataset) {
   claim if (old self).is_in(file) { @is_in(file) }
+  claim @search == old @search
   claim if not @invalid(file).is_empty() { @is_filtered != old @is_filtered }
 
   if @invalid(file).is_empty() {
@@ -215,6 +234,19 @@ pub fn App.toggle_filter(edit self, file: Dataset) {
 
 // Puts a search in force, or ends the one in force if the text is blank.
 pub fn App.find(edit self, file: Dataset, typed: Str) {
+  claim if (old self).is_in(file) { @is_in(file) }
+  claim if fails { identical(self, old self) }
+  claim if typed.is_blank() {
+    succeeds and identical(self, App { ..old self, search: none })
+  }
+
+  claim if succeeds and not typed.is_blank() {
+    @search?.text == typed
+      and @cursor is none
+      and @record == @listed(file)[0]
+      and @is_filtered == (old @is_filtered and not @invalid(file).is_empty())
+  }
+
   if typed.is_blank() {
     @search = none
     return
@@ -234,6 +266,9 @@ pub fn App.find(edit self, file: Dataset, typed: Str) {
 // those.
 pub fn App.go_to(edit self, file: Dataset, target: Target, typed: Str) {
   claim if (old self).is_in(file) { @is_in(file) }
+
+  // The search ends only if it didn't find the record.
+  claim if old @search is some(current) and current.found.has(@record) { @search == old @search }
 
   // Any record can be opened, and so can any byte of the file.
   claim if target is :record

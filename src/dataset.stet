@@ -76,6 +76,9 @@ fn find_invalid(all: Records, root: Item, chars: Charset) -> List<Size> {
 
 // The records whose verdict is true.
 pub fn indexes_of(verdicts: [Bool]) -> List<Size> {
+  claim is_ascending(result) and every index in result { index < verdicts.size }
+  claim every index, verdict in verdicts { result.has(index) == verdict }
+
   var indexes = List<Size>()
   for index, verdict in verdicts {
     if verdict { indexes.push(index) }

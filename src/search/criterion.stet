@@ -36,8 +36,38 @@ pub fn Check.suits(self, picture: Picture) -> Bool {
   }
 }
 
+// What it means for a value to pass, for the proofs.
+spec fn Check.holds_for(self, value: Value) -> Bool {
+  match (self, value) {
+    (:number(relation, wanted), :number(held)) => match relation {
+      :equal => held.minus(wanted) == 0
+      :unequal => held.minus(wanted) != 0
+      :less => held.minus(wanted) < 0
+      :at_most => held.minus(wanted) <= 0
+      :greater => held.minus(wanted) > 0
+      :at_least => held.minus(wanted) >= 0
+    }
+    (:equals(:text(wanted)), :text(held)) => is_same_text(held.bytes, wanted.bytes)
+    (:differs(:text(wanted)), :text(held)) => not is_same_text(held.bytes, wanted.bytes)
+    (:equals(:low_values), :low_values) | (:equals(:high_values), :high_values) => true
+    (:differs(:low_values), :low_values) | (:differs(:high_values), :high_values) => false
+    (:differs(_), :text(_) | :low_values | :high_values) => true
+    (:has(wanted), :text(held)) => any at in 0..=held.size {
+      appears_at(held.bytes, wanted.bytes, at)
+    }
+    else => false
+  }
+}
+
+// Whether the two are the same once the shorter is padded with spaces.
+spec fn is_same_text(left: [u8], right: [u8]) -> Bool {
+  every at in 0..max(left.size, right.size) { (left.get(at) else ' ') == (right.get(at) else ' ') }
+}
+
 // Text and numbers may share a name, and neither passes a check that's meant for the other.
 fn Check.accepts(self, value: Value) -> Bool {
+  claim result == @holds_for(value)
+
   match self {
     :number(relation, wanted) => value is :number(held) and relation.accepts(held.compare(wanted))
     :equals(wanted) => wanted.matches(value)
@@ -57,8 +87,27 @@ fn Wording.matches(self, value: Value) -> Bool {
 
 fn unpadded(text: Str) -> Str { text.trim_end_chars(" ") }
 
+// Whether the row blames a field of this name, or shows one whose value passes.
+pub spec fn Criterion.holds_for(self, row: Row, record: [u8], chars: Charset) -> Bool {
+  match (@check, row.content) {
+    (:invalid, _) => row.problem is some(problem) and problem.field == @field
+    (_, :field(_)) =>
+      row.name == @field and row.value(record, chars) is some(held) and @check.holds_for(held)
+    (_, :choice(key, _)) =>
+      key.name == @field and row.type_value(record, chars) is some(held) and @check.holds_for(held)
+    else => false
+  }
+}
+
 // An overlay's heading stands for its type field, which may have no row of its own.
 pub fn Criterion.passes(self, row: Row, record: [u8], chars: Charset) -> Bool {
+  claim result == @holds_for(row, record, chars)
+
+  // A damaged or cut-off field never passes for one that has a value.
+  claim if result and @check is not :invalid and row.content is :field(field) {
+    field.picture.first_fault(row.span.bytes_in(record), chars) is none
+  }
+
   if @check is :invalid {
     return row.problem is some(problem) and problem.field == @field
   }
@@ -74,6 +123,11 @@ pub fn Criterion.passes(self, row: Row, record: [u8], chars: Charset) -> Bool {
 
 // The row of the first field that passes. It's a heading only if the field's own row doesn't pass.
 pub fn Criterion.first_row(self, rows: [Row], record: [u8], chars: Charset) -> Size? {
+  claim if result is some(at) { @holds_for(rows[at], record, chars) }
+  claim if result is none {
+    every row in rows { not @holds_for(row, record, chars) }
+  }
+
   first = try rows.find_where(row => @passes(row, record, chars))
   :choice(_, span) = rows[first].content else return first
   rows.find_where(
