@@ -59,8 +59,13 @@ fn go_to(edit app: App, file: Dataset, target: Target, take typed: Text) {
 
 fn search(edit app: App, file: Dataset, take typed: Text, take reason: Text) {
   ui.dialog("search", "Search", width: :fixed(68), () => {
-    is_entered =
-      ui.text_input("tests", edit typed, placeholder: "tests, such as PAID < 0 AND PREMIUM INVALID")
+    before = copy typed
+    is_entered = ui.text_input(
+      "tests",
+      edit typed,
+      placeholder: "FIELD = 'TEXT' AND FIELD < 0 AND FIELD INVALID",
+    )
+    if typed != before { reason.clear() }
     var is_done = ui.is_pressed(:escape, help: "cancel")
     if is_entered {
       is_done = true

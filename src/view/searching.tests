@@ -98,6 +98,17 @@ test "a search that's refused says why, changes nothing, and can be mended" {
   expect after("/PAID < 0 AND\r PAID > 0\r").listed() == [2, 3]
 }
 
+test "the reason goes once the text is changed" {
+  expect after("/PAID = 1\r\x1b[D").sees("No record was found.")
+  expect not after("/PAID = 1\r2").sees("No record was found.")
+}
+
+test "a narrow screen shows the end of what's typed, and the whole reason" {
+  var operator = Operator { session: ui.Session.new((40, 12)) }
+  operator.press("/{"PAID < 0 AND ".repeat(4)}PAID = X9\r")
+  expect operator.sees("PAID = X9") and operator.sees("HIGH-VALUES") and operator.sees("X9.")
+}
+
 test "an empty search ends the one in force, and keeps the place" {
   ending = "/{erase}{each("", "  ")}\r"
   expect after("{homes}]]{ending}").sees("All records: 8 of 40")
@@ -211,8 +222,12 @@ const steps: List<Text> = [
   "\x1b[F",
 ]
 
-test "no keys get past the search or the filter" (choices: List<u8>) {
-  var operator = Operator {}
+test "no keys at any size get past the search or the filter" (
+  choices: List<u8>,
+  width: u8,
+  height: u8,
+) {
+  var operator = Operator { session: ui.Session.new((width % 100, height % 40)) }
   for choice in choices.first_items(20) {
     operator.press(steps[choice % steps.size])
     if operator.app.dialog is not none { operator.press(escape) }
