@@ -1,7 +1,8 @@
 # Notes
 
 ## Open questions
-- **Can a search see a type field that only an overlay's heading shows?** The field may be declared in an overlay that wasn't selected, while the record still shows `by KIND "B"`. It's taken to be shown, so `KIND = 'B'` finds that record. The alternative is to test it there only when the type is unknown.
+- **May a report replace the layout, the data or the character table?** The ticket replaces any file that has the name, but rule 6 says that my files are never changed. The rule is kept for those three, so their names are refused. Any other file is replaced.
+- **Does a field that's both an unknown type and a bad count get one line in a report, or two?** It gets two, since the screen shows two different problems and none may be left out. The alternative is to keep only the first.
 
 ## Rules that always hold
 1. A record is read through the overlay that its type field selects. If the type is unknown, I'm told so, and no overlay is tried.
@@ -9,8 +10,10 @@
 3. A damaged field is never shown as a value. I see its raw bytes, and the exact offset of the first bad one.
 4. A bad record never hides or shifts the next one. Every byte of the file is in a record that I can open.
 5. The filter shows every invalid record, and no other. While a search is in force, that's among the records found.
-6. My files are never changed.
+6. My files are never changed: a report can't replace the layout, the data or the character table, under any name.
 7. A search finds every record whose fields, as I see them on opening it, pass its tests, and no other.
+8. A report has every problem of the listed records, once each, and no other.
+9. A report's offsets and bytes are the ones that I see on opening the record.
 
 ## Other rules
 - A layout is a COBOL copybook, in which a comment such as `*@WHEN FIELD = 'A'` says which overlay a type selects. One whose overlays have no such rule is refused.
@@ -36,6 +39,7 @@
 - Bytes left over at the end of the file are one short, invalid record. Its outline stops where its bytes do, and a field that's cut off is reported as that, whatever its other bytes hold. If that field is a type or a count, what it controls isn't read.
 - The filter goes off or stays off, and says why, if no record is invalid, or none that the search found. Going to a valid record by its number or an offset turns it off.
 - A test in a search passes if any field of its name does, in a selected overlay and an occurrence within the count. Each test is judged separately.
+- A search sees a type field that only an overlay's heading shows, so `KIND = 'B'` finds a record that shows `by KIND "B"`.
 - A damaged or cut-off field passes no comparison, not even `<>`. An unknown type or a bad count still has its value. A field that comes after the one that's cut off isn't shown, so it isn't INVALID, unless it's a type or a count that's blamed.
 - Where text and numbers share a name, a comparison looks only at those of its own kind. LOW-VALUES and HIGH-VALUES are compared with text fields alone, and HAS finds nothing in them, not even `''`.
 - A search's number has its sign in front, and no commas. `.5` and `5.` are numbers.
@@ -43,4 +47,8 @@
 - A search that's refused or finds nothing changes nothing, and its text stays to be mended. One of just spaces is empty, and ends the search in force.
 - A new search always runs on the whole file, and leaves the filter on if it finds an invalid record. `]`, `[`, `n` and `p` keep to the records found. `g` or `o` to any other ends the search, and says so.
 - A found record's Contents begins with the first field that passed each test, once each, as in `SHARE(2,1) 0.625`, and then has its other problems or its usual values. A valid one opens at the field that passed the first test.
+- A report's lines go by record, and then in the open record's order, whatever is folded. A type or a count that's blamed in several places has one line, where it's first blamed. Each occurrence of one is a field of its own.
+- A report has all of a field's bytes, however long it is, and `X''` if the file has none. A record that's cut off in FILLER or unused room has a line under that name.
+- A report's name is used as it's typed, spaces included. One that's blank, has a slash or can't be written is refused and stays to be mended, and any file of that name is left as it was.
+- If the list has no invalid record, `w` says so and asks nothing.
 - The exit code is 0 after `q`, 130 after Ctrl-C, 1 if a file or the terminal can't be used, and 2 for a wrong command line.
