@@ -46,6 +46,21 @@ pub fn Row.label(self) -> Text {
   if @occurrence is some(number) { "{@name}({number})" } else { @name }
 }
 
+// The occurrences of the field that the row stands for, as in (2,1). `path` has the `occurrence` of
+// each row that holds this one, from the outside in, and then its own.
+pub fn Row.subscripts(self, path: [Size?]) -> Text {
+  var numbers = path.filter_map(occurrence => occurrence)
+
+  // A type field or a count may be outside some of the repeats that its heading is in.
+  match @content {
+    :choice(field, _) => numbers.truncate(field.repeats)
+    :repeat(repeat) => if repeat.counter is some(field) { numbers.truncate(field.repeats) }
+    :field(_) | :unread | :group => {}
+  }
+
+  if numbers.is_empty() { "" } else { "({numbers.map(number => "{number}").join(",")})" }
+}
+
 // The byte to look at first.
 pub fn Row.landing_offset(self) -> Size { @problem?.offset() else @span.start }
 

@@ -55,6 +55,16 @@ pub fn Sample.cut_to(self, size: Size) -> Sample {
   short
 }
 
+// The occurrences of the field that a line needs, which are those whose bytes hold it.
+pub fn Sample.subscripts(self, at: Size) -> Text {
+  start = @needs[at]?.start else panic("that line shows no field")
+  numbers = @lines[..at + 1]
+    .filter(outer => outer.start <= start < outer.start + outer.size)
+    .filter(outer => not outer.label.starts_with("("))
+    .filter_map(outer => outer.label.cut('(').1.map(rest => copy rest.trim_suffix(")")))
+  if numbers.is_empty() { "" } else { "({numbers.join(",")})" }
+}
+
 // One occurrence of a key. Its value is chosen first, since it may come after what it controls.
 data Key { name: Text, stored: Stored, code: Text, start: Size? = none }
 

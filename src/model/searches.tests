@@ -91,21 +91,13 @@ pub fn Wanted.evidence(self, record: Sample) -> List<Text> {
     if seen.has((each.field, start)) { continue }
     seen.add((each.field, start))
 
-    // A field is in the occurrences whose bytes hold it.
-    numbers = record.lines[..at + 1]
-      .filter(
-        outer => outer.start <= start < outer.start + outer.size
-          and not outer.label.starts_with("(")
-      )
-      .filter_map(outer => outer.label.cut('(').1.map(rest => copy rest.trim_suffix(")")))
-    subscripts = if numbers.is_empty() { "" } else { "({numbers.join(",")})" }
     finding = if each.verb == "INVALID" {
       line.blame.map(blame => "✗ {blame.reason.title}")
     } else {
       copy line.shown
     }
 
-    texts.push("{each.field}{subscripts} {finding else panic("it passed")}")
+    texts.push("{each.field}{record.subscripts(at)} {finding else panic("it passed")}")
   }
 
   texts

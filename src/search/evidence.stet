@@ -22,7 +22,8 @@ pub fn of_record(
   for criterion in criteria {
     at = criterion.first_row(rows, record, chars) else panic("the record passed every test")
     row = rows[at]
-    label = criterion.field + subscripts(rows, at)
+    path = (cursor.ancestors(rows, at) + [at]).map(each => rows[each].occurrence)
+    label = criterion.field + row.subscripts(path)
     next = if criterion.check is :invalid and row.problem is some(problem) {
       Evidence { label, start: problem.span.start, finding: :problem(problem) }
     } else {
@@ -35,18 +36,4 @@ pub fn of_record(
   }
 
   all
-}
-
-// The occurrences of the field that a row stands for, outermost first, as in (2,1).
-fn subscripts(rows: [Row], at: Size) -> Text {
-  var numbers = (cursor.ancestors(rows, at) + [at]).filter_map(each => rows[each].occurrence)
-
-  // A type field or a count may be outside some of the repeats that its heading is in.
-  match rows[at].content {
-    :choice(field, _) => numbers.truncate(field.repeats)
-    :repeat(repeat) => if repeat.counter is some(field) { numbers.truncate(field.repeats) }
-    :field(_) | :unread | :group => {}
-  }
-
-  if numbers.is_empty() { "" } else { "({numbers.map(number => "{number}").join(",")})" }
 }

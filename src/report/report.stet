@@ -1,0 +1,40 @@
+// What a report of problems says.
+import codec
+import ../dataset { Dataset }
+import ../outline { Problem, Row }
+
+pub const headings = "Record\tField\tProblem\tRecord offset\tFile offset\tBytes\n"
+
+// `label` is the field's name and its occurrences.
+data Entry { label: Text, problem: Problem }
+
+// A line for each of a record's problems.
+pub fn lines(file: Dataset, index: Size) -> List<Text> {
+  require index < file.records.count()
+
+  entries(file.rows(index)).map(entry => line(file, index, entry))
+}
+
+// A type or a count that several rows blame is listed at the first of them.
+fn entries(rows: [Row]) -> List<Entry> {
+  from rows
+
+  var found = Set<Entry>(), path = List<Size?>()
+  for row in rows {
+    path.truncate(row.depth)
+    path.push(row.occurrence)
+    if row.problem is some(problem) {
+      found.put(Entry { label: problem.field + row.subscripts(path), problem })
+    }
+  }
+
+  found.into_list()
+}
+
+fn line(file: Dataset, index: Size, entry: Entry) -> Text {
+  problem = entry.problem
+  what = "{entry.label}\t{problem.fault.reason.title}"
+  offsets = "{problem.offset()}\t{file.records.start(index) + problem.offset()}"
+  digits = codec.hex(problem.span.bytes_in(file.records.get(index))).upper_ascii()
+  "{index + 1}\t{what}\t{offsets}\tX'{digits}'\n"
+}
