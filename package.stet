@@ -2,4 +2,7 @@ stet 55 sha384:26ddffcae810c9e652173bd82c143449b901fbec22662ef3d37be99e9c436ea6b
 
 // All that this program may access.
 limits src/main.stet
-  may read args
+  // With just `args`, a file that's named by a link in the current folder would be denied, since
+  // that folder can be edited.
+  may read anything
+  may edit .

@@ -19,6 +19,7 @@ pub type Dialog =
   | go_to(target: Target, typed: Text)
   // `reason` says why the text that was last entered didn't work.
   | search(typed: Text, reason: Text)
+  | report(typed: Text, reason: Text)
 
 pub type App {
   // This is always one that the list has, given the filter and the search.
@@ -54,8 +55,8 @@ spec fn App.listed(self, file: Dataset) -> [Int] {
   if @search is some(current) { current.found } else { range_list(0, file.records.count()) }
 }
 
-// The invalid records that the filter, n and p keep to.
-fn App.invalid(self, file: Dataset) -> [Size] {
+// The invalid records that the filter, n, p and a report keep to.
+pub fn App.invalid(self, file: Dataset) -> [Size] {
   claim if @is_in(file) {
     every index in 0..file.records.count() {
       result.has(index) == (file.invalid.has(index) and (@search?.found.has(index) else true))
@@ -260,6 +261,15 @@ pub fn App.find(edit self, file: Dataset, typed: Str) {
 
   @cursor = none
   @record = @record_at(file, 0)
+}
+
+// Asks what to name a report, if the list has a problem to put in one.
+pub fn App.start_report(edit self, file: Dataset) {
+  if @invalid(file).is_empty() {
+    @notice = "There's no problem to write."
+  } else {
+    @dialog = :report("", "")
+  }
 }
 
 // Opens a record by its number, or a byte by its offset in the file. A failed batch gives one of

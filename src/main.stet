@@ -12,10 +12,11 @@ import ./charset
 import ./copybook/copybook
 import ./dataset { Dataset }
 import ./mistake { Mistake }
+import ./report/report_file
 import ./view/view
 
-// The operator's files are never changed.
-claim never uses files except [io.read]
+// No file is changed but by writing a report.
+claim never uses files except [io.read, report_file.write]
 
 // Browses the fixed-length records in DATA through LAYOUT, which is a COBOL copybook.
 data Options {
@@ -53,6 +54,12 @@ fn load(options: Options) -> Dataset {
   Dataset.new(io.read(options.records.path()), root, chars)
 }
 
+fn inputs_of(options: Options) -> List<Path> {
+  var inputs: List<Path> = [options.layout.path(), options.records.path()]
+  if options.chars is some(file) { inputs.push(file.path()) }
+  inputs
+}
+
 fn title_of(options: Options) -> Text {
   "{short_name(options.records)} · {options.chars.map(short_name) else "cp037"}"
 }
@@ -60,13 +67,13 @@ fn title_of(options: Options) -> Text {
 fn short_name(file: cli.File) -> Text { file.text().cut_last('/').1 else file.text() }
 
 // Takes over the terminal, runs the view until it ends, and then puts the terminal back.
-fn run_on_screen(file: Dataset, title: Str) -> ui.Ending {
+fn run_on_screen(file: Dataset, title: Str, inputs: [Path]) -> ui.Ending {
   // The mouse is left to the terminal, so that an offset can be selected and copied.
   options = ui.Options { uses_mouse: false, uses_alt: false }
   var app = App.new()
   (ending, received) = terminal.full_screen(time_to_stop, screen => with ScreenIo = screen.io() {
     ui.run(edit app, options, (edit draft, edit provider) => with ui.View = edit provider {
-      view.show(edit draft, file, title)
+      view.show(edit draft, file, title, inputs)
     })
   })
 
@@ -84,7 +91,7 @@ fn main() -> u8 {
     }
   }
 
-  ending = run_on_screen(file, title_of(options)) catch e {
+  ending = run_on_screen(file, title_of(options), inputs_of(options)) catch e {
     return io.report(1, "recview: can't use the terminal: {e}")
   }
 

@@ -12,7 +12,7 @@ fn disk_with_files() -> FakeDisk {
 }
 
 with Env = FakeEnv { vars: Map(), arguments: ["policy.cpy", "policies.dat"] },
-  Fs, Disk = disk_with_files(),
+  Fs, Disk, FileInfo, FileControl = disk_with_files(),
   Log = FakeLog.new(),
   Signals = FakeSignals.new(),
   Stdin = FakeStdin { input: [], stays_open: true },
@@ -74,6 +74,25 @@ test "browsing leaves every file as it was" {
   before = copy Fs.files
   Stdin.after(1s, "\r\rfnq")
   expect main() == 0 and Fs.files == before
+}
+
+test "a report can't replace the layout, the data or the character table" {
+  run_as_written()
+  Env.arguments = ["./policy.cpy", "/here/policies.dat", "--table", "greek.txt"]
+  Fs.files["policies.dat"] = [0xc1, 0x05]
+  before = copy Fs.files
+  Stdin.after(1s, "w{each("policy.cpy", "policies.dat", "greek.txt")}\r")
+  Stdin.after(2s, "\x03")
+  expect main() == 130 and Fs.files == before and Stdout.out.contains("browsed")
+}
+
+test "a report is written in the current folder, wherever the data is" {
+  run_as_written()
+  Env.arguments = ["policy.cpy", "night/bad.dat"]
+  Fs.files["night/bad.dat"] = [0xc1, 0x05]
+  Stdin.after(1s, "wbad.dat\rq")
+  expect main() == 0 and Fs.files["night/bad.dat"] == [0xc1, 0x05]
+  expect Fs.files["bad.dat"].ends_with("Bytes\n1\tNAME\tnot text\t1\t1\tX'C105'\n")
 }
 
 test "every byte of the file is read, even one that looks like the end of a line or a file" {

@@ -1,7 +1,8 @@
-// The list of keys, and the questions of where to go and what to find.
+// The list of keys, and the questions of where to go, what to find and what to name a report.
 import extra/term_ui as ui
 import ../app { App, Target }
 import ../dataset { Dataset }
+import ../report/report_file
 import ./look
 
 const keys: List<(Text, Text)> = [
@@ -22,15 +23,17 @@ const keys: List<(Text, Text)> = [
   ("  FIELD HAS 'TEXT'", "that text, anywhere in the field"),
   ("  FIELD INVALID", "a field that's blamed for a problem"),
   ("  TEST AND TEST", "records that pass both"),
+  ("w", "write the list's problems to a file"),
   ("q", "quit"),
 ]
 
-pub fn show(edit app: App, file: Dataset) {
+pub fn show(edit app: App, file: Dataset, inputs: [Path]) {
   match app.dialog {
     none => {}
     some(:help) => help(edit app)
     some(:go_to(target, typed)) => go_to(edit app, file, target, typed)
     some(:search(typed, reason)) => search(edit app, file, typed, reason)
+    some(:report(typed, reason)) => report(edit app, file, inputs, typed, reason)
   }
 }
 
@@ -74,5 +77,26 @@ fn search(edit app: App, file: Dataset, take typed: Text, take reason: Text) {
 
     if not reason.is_empty() { ui.text(reason, style: look.warning) }
     app.dialog = if is_done { none } else { :search(typed, reason) }
+  })
+}
+
+fn report(edit app: App, file: Dataset, inputs: [Path], take typed: Text, take reason: Text) {
+  ui.dialog("report", "Write the problems to a file", width: :fixed(68), () => {
+    before = copy typed
+    is_entered = ui.text_input("name", edit typed, placeholder: "a name, such as bad.txt")
+    if typed != before { reason.clear() }
+    var is_done = ui.is_pressed(:escape, help: "cancel")
+    if is_entered {
+      {
+        count = report_file.write(typed, file, app.invalid(file), inputs)
+        app.notice = "{count.with_noun("problem was", "problems were")} written to {typed}."
+        is_done = true
+      } catch e {
+        reason = e.message
+      }
+    }
+
+    if not reason.is_empty() { ui.text(reason, style: look.warning) }
+    app.dialog = if is_done { none } else { :report(typed, reason) }
   })
 }

@@ -40,7 +40,7 @@ fn Browser.new(seed: u64) -> Browser {
 fn Browser.press(edit self, keys: Str) -> List<Text> {
   @session.send_keys(keys, uses_alt: false)
   frame = @session.render((edit provider) => with ui.View = edit provider {
-    view.show(edit @app, @file, "")
+    view.show(edit @app, @file, "", [])
   })
 
   frame.text().lines().map(line => squeezed(line.replace("│", " ").replace("▾", " ")))

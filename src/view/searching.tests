@@ -1,42 +1,8 @@
 // Searches the example's policies from the keyboard.
 import extra/term_ui as ui
-import ../app { App }
-import ../dataset { Dataset }
-import ../sample
-import ./view
+import ./keyboard { Operator, after, erase, escape }
 
-const escape = "\x1b"
-const erase = "\x15"  // Ctrl-U
 const homes = "/POLICY-TYPE = 'H'\r"
-
-type Operator {
-  file: Dataset = sample.policies(),
-  app: App = App.new(),
-  session: ui.Session = ui.Session.new((80, 24)),
-  // The screen's lines and its selection, without borders, and with one space between words.
-  lines: List<Text> = [],
-  selection: Text = "",
-}
-
-fn Operator.press(edit self, keys: Str) {
-  @session.send_keys(keys, uses_alt: false)
-  frame = @session.render((edit provider) => with ui.View = edit provider {
-    view.show(edit @app, @file, "sample")
-  })
-
-  @lines = frame.text().lines().map(line => squeezed(line.replace("│", " ")))
-  @selection = squeezed(ui.highlighted_text(frame))
-}
-
-fn squeezed(text: Str) -> Text { text.words().list().join(" ") }
-
-fn after(keys: Str) -> Operator {
-  var operator = Operator {}
-  operator.press(keys)
-  operator
-}
-
-fn Operator.sees(self, text: Str) -> Bool { @lines.any(line => line.contains(text)) }
 
 // The numbers of the records on the screen, each of which is followed by its offset.
 fn Operator.listed(self) -> List<Int> {

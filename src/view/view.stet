@@ -10,8 +10,8 @@ import ./field_list
 import ./look
 import ./record_list
 
-// `title` names the file and the character table.
-pub fn show(edit app: App, file: Dataset, title: Str) {
+// `title` names the file and the character table. `inputs` are the files that the operator opened.
+pub fn show(edit app: App, file: Dataset, title: Str, inputs: [Path]) {
   ui.intercept_keys(_ => {
     app.notice.clear()
     false
@@ -36,10 +36,13 @@ pub fn show(edit app: App, file: Dataset, title: Str) {
     shared_keys(edit app, file)
   }
 
+  // With a record open, the bottom line has no room for this hint at 80 columns.
+  write_help = if app.cursor is none { "write" } else { "" }
+  if ui.is_pressed(:char('w'), help: write_help) { app.start_report(file) }
   if ui.is_pressed(:char('?'), help: "keys") { app.dialog = :help }
   if ui.is_pressed(:char('q'), help: "quit") { ui.quit() }
   if app.notice.is_empty() { ui.key_help() } else { ui.label(app.notice, style: look.warning) }
-  dialogs.show(edit app, file)
+  dialogs.show(edit app, file, inputs)
 }
 
 fn title_line(file: Dataset, title: Str) {

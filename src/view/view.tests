@@ -17,7 +17,9 @@ const page_down = "\x1b[6~"
 fn frame_after(keys: Str, file: Dataset, width: Size = 80) -> Frame {
   var app = App.new(), session = ui.Session.new((width, 24))
   session.send_keys(keys, uses_alt: false)
-  session.render((edit provider) => with ui.View = edit provider { show(edit app, file, "sample") })
+  session.render((edit provider) => with ui.View = edit provider {
+    show(edit app, file, "sample", [])
+  })
 }
 
 // The screen's words, with one space between each.
@@ -213,7 +215,10 @@ test "no keys at any size lose the place or get past the filter" (
   for choice in choices.first_items(60) {
     events = session.active_events()
     session.send_event(events[choice % events.size])
-    _ = session.render((edit provider) => with ui.View = edit provider { show(edit app, file, "") })
+    _ = session.render((edit provider) => with ui.View = edit provider {
+      show(edit app, file, "", [])
+    })
+
     expect app.record < 40 and (not app.is_filtered or file.is_invalid(app.record))
     if app.cursor is some(place) and place.byte is some(offset) {
       expect file.rows(app.record)[place.row].span.has(offset)
@@ -272,6 +277,9 @@ test "q quits from the list of keys too" {
   var app = App.new(), session = ui.Session.new((80, 24))
   file = sample.policies()
   session.send_keys("?q", uses_alt: false)
-  _ = session.render((edit provider) => with ui.View = edit provider { show(edit app, file, "") })
+  _ = session.render((edit provider) => with ui.View = edit provider {
+    show(edit app, file, "", [])
+  })
+
   expect session.has_quit()
 }
