@@ -50,5 +50,6 @@
 - A report's lines go by record, and then in the open record's order, whatever is folded. A type or a count that's blamed in several places has one line, where it's first blamed. Each occurrence of one is a field of its own.
 - A report has all of a field's bytes, however long it is, and `X''` if the file has none. A record that's cut off in FILLER or unused room has a line under that name.
 - A report's name is used as it's typed, spaces included. One that's blank, has a slash or can't be written is refused and stays to be mended, and any file of that name is left as it was.
+- A report isn't written through a symbolic link, so a link's name is refused.
 - If the list has no invalid record, `w` says so and asks nothing.
 - The exit code is 0 after `q`, 130 after Ctrl-C, 1 if a file or the terminal can't be used, and 2 for a wrong command line.

@@ -89,7 +89,8 @@ fn report(edit app: App, file: Dataset, inputs: [Path], take typed: Text, take r
     if is_entered {
       {
         count = report_file.write(typed, file, app.invalid(file), inputs)
-        app.notice = "{count.with_noun("problem was", "problems were")} written to {typed}."
+        subject = if count == 1 { "1 problem was" } else { "{count} problems were" }
+        app.notice = "{subject} written to {typed}."
         is_done = true
       } catch e {
         reason = e.message
