@@ -265,6 +265,9 @@ pub fn App.find(edit self, file: Dataset, typed: Str) {
 
 // Asks what to name a report, if the list has a problem to put in one.
 pub fn App.start_report(edit self, file: Dataset) {
+  claim identical(self, App { ..old self, dialog: @dialog, notice: @notice })
+  claim @dialog == if @invalid(file).is_empty() { old @dialog } else { :report("", "") }
+
   if @invalid(file).is_empty() {
     @notice = "There's no problem to write."
   } else {

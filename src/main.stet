@@ -18,6 +18,15 @@ import ./view/view
 // No file is changed but by writing a report.
 claim never uses files except [io.read, report_file.write]
 
+// The limits can't say that only the files on the command line are read, so this does.
+claim before io.read(path, _) {
+  any cli.read<Options> returned options {
+    path.bytes == options.layout.path().bytes
+      or path.bytes == options.records.path().bytes
+      or (options.chars is some(file) and path.bytes == file.path().bytes)
+  }
+}
+
 // Browses the fixed-length records in DATA through LAYOUT, which is a COBOL copybook.
 data Options {
   layout: cli.File,

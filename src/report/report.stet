@@ -19,8 +19,30 @@ pub fn lines(file: Dataset, index: Size) -> List<Text> {
 fn entries(rows: [Row]) -> List<Entry> {
   from rows
 
+  // Every problem of the outline is there, and no other.
+  claim every row in rows {
+    if row.problem is some(problem) {
+      any entry in result { entry.problem == problem }
+    }
+  }
+
+  claim every entry in result {
+    any row in rows { row.problem == entry.problem }
+  }
+
+  // None is there twice.
+  claim every at, entry in result {
+    every before in 0..at { result[before] != entry }
+  }
+
   var found = Set<Entry>(), path = List<Size?>()
-  for row in rows {
+  for at, row in rows {
+    invariant every done in rows[..at] {
+      if done.problem is some(problem) {
+        any entry in found { entry.problem == problem }
+      }
+    }
+
     path.truncate(row.depth)
     path.push(row.occurrence)
     if row.problem is some(problem) {

@@ -9,6 +9,13 @@ pub data Refusal { message: Text }
 // Writes the problems of these records, and returns how many there are. `inputs` are the files that
 // the operator opened. If it fails, no part of a report is left.
 pub fn write(name: Str, file: Dataset, indexes: [Size], inputs: [Path]) -> Int {
+  claim never uses files except [io.is_same_file, io.save_with]
+
+  // It never replaces a file that the operator opened.
+  claim before io.save_with(target, _, _) {
+    every input in inputs { io.is_same_file(target, input) returned false }
+  }
+
   if name.is_blank() { fail Refusal { message: "The name is blank." } }
   if name.has('/') {
     fail Refusal { message: "The name can't have a slash. A report goes in the current folder." }
