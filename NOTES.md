@@ -47,7 +47,7 @@
 - A search that's refused or finds nothing changes nothing, and its text stays to be mended. One of just spaces is empty, and ends the search in force.
 - A new search always runs on the whole file, and leaves the filter on if it finds an invalid record. `]`, `[`, `n` and `p` keep to the records found. `g` or `o` to any other ends the search, and says so.
 - A found record's Contents begins with the first field that passed each test, once each, as in `SHARE(2,1) 0.625`, and then has its other problems or its usual values. A valid one opens at the field that passed the first test.
-- A report's lines go by record, and then in the open record's order, whatever is folded. A type or a count that's blamed in several places has one line, where it's first blamed. Each occurrence of one is a field of its own.
+- A report's lines go by record, and then in the open record's order, whatever is folded. A type or a count that's blamed in several places has one line, where it's first blamed. Each occurrence of one is a field of its own, and one that's both an unknown type and a bad count has a line for each.
 - A report has all of a field's bytes, however long it is, and `X''` if the file has none. A record that's cut off in FILLER or unused room has a line under that name.
 - A report's name is used as it's typed, spaces included. One that's blank, has a slash or can't be written is refused and stays to be mended, and any file of that name is left as it was.
 - A report isn't written through a symbolic link, so a link's name is refused.
