@@ -27,3 +27,48 @@ These look deliberate or are already noted, but could hurt a user.
 - **Should a binary field beyond its picture be flagged?** Spaces in MODEL-YEAR, a `9(4) COMP`, are shown as 16448. The record counts as valid, so the filter and the report leave it out. So does `HELLO!` in an edited `ZZ9.99`.
 - **Should a type field be found by each of its names?** With two 01s, selected by H-TYPE and D-TYPE in the same byte, an unknown type is blamed on H-TYPE alone. `D-TYPE INVALID` says "No record was found."
 - **Does the target for writing hold for wide records too?** 40,000 problems took 1.3 s in records of 1,000 fields, and 10.6 s in records of 8,000, against 0.7 s to open two million policies. The screen waits meanwhile, and neither Esc nor Ctrl-C stops a write.
+
+## 2027-01-08: again, where that review didn't look (f8fc313)
+I read the copybook parser and the screen's code, typed into the built program on a terminal, and changed no code. The code is as it was for the review above, so its two bugs are still open.
+
+- **Layouts and tables.** Tabs, reserved words as names, a name in two groups, deep nesting, and a type field that the file ends before. Tables for seven other code pages, including Hebrew, Greek and Thai, each showed its text and found it by a search.
+- **Keys and the terminal.** 200 sessions of 500 random keys, searches, reports and resizes, on five layouts with damaged and short records, gave no panic and changed no data. They didn't check what was drawn. By hand I tried typing ahead, Ctrl-Z, screens down to 1 by 1, and no color.
+- **Files.** A 5 GB file opened in 6 s, and its offsets past 4 GB were right on the screen and in a report. I also tried data from a pipe, control codes in a file's name, and that a replaced report keeps its mode.
+- **Still not tried.** A file or a folder that the user may not write, since I ran as root.
+
+### Bugs, worst first
+**3. A word after a tab can be dropped from a layout, so sound fields are reported as damaged.**
+- Input: in examples/policy.cpy, end MODEL-YEAR's line at `PIC 9(4)`, and below it add a line of two tabs and `COMP VALUE ZERO.` Open examples/policies.dat, and then `w`.
+- Right answer: 7 invalid records and 7 problems, as with 16 spaces in place of the tabs, which looks the same in an editor. Or else the line is refused, as it is with one tab. NOTES.md refuses other cards that could be meant two ways.
+- What it did: it read MODEL-YEAR as four zoned digits, with no warning, and moved DEDUCTIBLE by two bytes. It said "18 invalid" and wrote 33 problems, of which 26 are false, such as `1|DEDUCTIBLE|bad digit|75|75|X'000C4040'`. That sends someone to correct sound bytes.
+- Outside an overlay it changes the record length too. With such a line, three sound records of `9(4) COMP` and `X(2)` became two invalid records of 6 bytes.
+
+**4. An overlay can be chosen by the wrong one of two fields with the same name, and a damaged record then passes as valid.** It's rare, since one of the two has to be redefined.
+- Input: the record X'F1F24040', with this layout.
+
+      01 R.
+         05 HDR.
+            10 KIND PIC X.
+         05 ITEM.
+      *@ALWAYS
+            10 KIND PIC X.
+            10 KIND-N REDEFINES KIND PIC 9.
+            10 B PIC X(2).
+      *@WHEN KIND = '1'
+            10 NOTE REDEFINES B PIC X(2).
+      *@WHEN KIND = '2'
+            10 PAID REDEFINES B PIC S999 COMP-3.
+
+- Right answer: the layout is refused with "more than one field is named KIND", as it is without KIND-N and its `*@ALWAYS`. Both fields are read in every record, and SPEC.md rules out guessing. Going by ITEM's own KIND would also be fair, and would flag PAID's bad sign.
+- What it did: it went by HDR's KIND, read NOTE, and said "0 invalid". The open record shows `KIND "2"`, and on the next row `by KIND "1"`.
+
+**5. Moving in the list can take minutes when records have many thousands of fields.**
+- Input: `01 R.` and `05 A PIC X OCCURS 32760.`, with 2,000 records of X'C1', on a screen of 200 by 60. Press ↓ 100 times.
+- Right answer: a few seconds at most. The whole file opened in 3.6 s, and `]` went through 50 open records in 0.5 s.
+- What it did: it took 115 s to reach record 101.
+- With 8,000 amounts of `S9(7) COMP-3`, it took 13.5 s, or 4.2 s at 80 by 24. After ↓ was held for 3 s on the larger screen, Ctrl-C took 10 s to end the program. With 1,000 amounts it kept up.
+
+### For the owner to decide
+- **Should a field that's named by a reserved word be refused?** `05 USAGE PIC S999 COMP-3.` is silently read as FILLER, and so is a field named SIGN. Its damage isn't flagged: with X'4040' there, `w` says "There's no problem to write." A compiler would refuse those names, but a layout that's typed by hand could have them.
+- **Should the selected field's whole name always be shown?** At 80 columns and five levels deep, POLICY-COVERAGE-PREMIUM-GROSS(2) is cut to `POLICY-COVERAGE-…`, and the path above the bytes is cut before it gets there. A problem's reason gives the name, but nothing on that screen gives the occurrence.
+- **Should a character table's lines be able to end in CR or NEL, as a layout's can?** If such a table's first line is an entry with a comment, the rest is silently dropped, and all 40 policies are invalid. If it's just a comment, the table is refused.
