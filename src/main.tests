@@ -1,7 +1,12 @@
 // These tests run the real main on a fake terminal. Time is simulated, so waiting takes no time.
+import file_details
 import sockets { FakeSignals }
 import system { FakeDisk, FakeEnv, FakeLog, FakeStdin, FakeStdout }
+import tasks
 import unix { FakeTerminal }
+import ./sample
+
+const table_source: [u8] = embed "../tables/cp037.txt"
 
 fn disk_with_files() -> FakeDisk {
   var disk = FakeDisk.new()
@@ -84,6 +89,58 @@ test "a report can't replace the layout, the data or the character table" {
   Stdin.after(1s, "w{each("policy.cpy", "policies.dat", "greek.txt")}\r")
   Stdin.after(2s, "\x03")
   expect main() == 130 and Fs.files == before and Stdout.out.contains("browsed")
+}
+
+// Runs main while another shell does something. That begins once the files have been opened.
+fn browse_during(other_shell: fn() fails io.Error) {
+  _ = tasks.all(
+    () => main(),
+    () => {
+      _ = tasks.sleep(1s)
+      other_shell()
+    },
+  )
+}
+
+test "a report can't replace a file that was renamed after it was opened" {
+  run_as_written()
+  Env.arguments = ["policy.cpy", "policies.dat", "--table", "table.txt"]
+  Fs.files["policy.cpy"] = copy sample.layout_source
+  Fs.files["policies.dat"] = copy sample.bytes
+  Fs.files["table.txt"] = copy table_source
+  Stdin.after(2s, "w{each("night.bad", "layout.old", "table.old")}\r")
+  Stdin.after(3s, "\x15bad.txt\r")
+  Stdin.after(4s, "wbad.txt\rq")
+  browse_during(() => {
+    io.rename("policies.dat", "night.bad")
+    io.rename("policy.cpy", "layout.old")
+    io.rename("table.txt", "table.old")
+    before = copy Fs.files
+    _ = tasks.sleep(1.5s)
+    is_unchanged = Fs.files == before
+    expect is_unchanged and Stdout.out.contains("browsed")
+
+    _ = tasks.sleep(1s)
+    expect Fs.files["bad.txt"].utf8_lossy().lines().size == 1 + 7
+    io.save("bad.txt", "an earlier report")
+  })
+
+  expect Fs.files["bad.txt"].utf8_lossy().lines().size == 1 + 7
+}
+
+test "a report can't replace data that was opened by a link that now leads elsewhere" {
+  run_as_written()
+  Env.arguments = ["policy.cpy", "today.dat"]
+  Fs.files["policies.dat"] = [0xc1, 0x05]
+  file_details.make_symlink("policies.dat", "today.dat")
+  Stdin.after(2s, "wpolicies.dat\r")
+  Stdin.after(3s, "\x03")
+  browse_during(() => {
+    io.remove("today.dat")
+    file_details.make_symlink("greek.txt", "today.dat")
+  })
+
+  expect Fs.files["policies.dat"] == [0xc1, 0x05] and Stdout.out.contains("browsed")
 }
 
 test "a report is written in the current folder, wherever the data is" {
