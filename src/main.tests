@@ -143,6 +143,67 @@ test "a report can't replace data that was opened by a link that now leads elsew
   expect Fs.files["policies.dat"] == [0xc1, 0x05] and Stdout.out.contains("browsed")
 }
 
+// What another shell may do to the current folder. Each number stands for one of `names`.
+type Move = rename(u8, u8) | hard_link(u8, u8) | soft_link(u8, u8) | remove(u8) | create(u8)
+
+const names: List<Text> = ["policy.cpy", "policies.dat", "greek.txt", "today.dat", "a", "b"]
+
+fn path_of(choice: u8) -> Path { "./{names[choice % names.size]}" }
+
+fn Move.make(self) {
+  match self {
+    :rename(old_name, new_name) => io.rename(path_of(old_name), path_of(new_name))
+    :hard_link(target, at) => file_details.make_hard_link(path_of(target), path_of(at))
+    :soft_link(target, at) => {
+      io.remove(path_of(at))
+      file_details.make_symlink(system.any_path(names[target % names.size]), path_of(at))
+    }
+    :remove(name) => io.remove(path_of(name))
+    :create(name) => {
+      io.remove(path_of(name))
+      io.save(path_of(name), "another file")
+    }
+  }
+}
+
+// What each name leads to, if anything.
+fn contents_by_name() -> List<List<u8>?> {
+  names.map(name => {
+    io.read("./{name}") catch _ { return none }
+  })
+}
+
+test "whatever happens to their names, no report changes the files that were opened" (
+  moves: List<Move>,
+  is_by_link: Bool,
+) {
+  run_as_written()
+  Fs.files["policies.dat"] = [0xc1, 0x05]
+  opened = Fs.files.values()
+  file_details.make_symlink("policies.dat", "today.dat")
+  Env.arguments = [
+    "policy.cpy",
+    if is_by_link { "today.dat" } else { "policies.dat" },
+    "--table",
+    "greek.txt",
+  ]
+
+  // She tries every name. After a refusal the question is still open, and Ctrl-U clears it.
+  Stdin.after(2s, (names + ["bad.txt"]).map(name => "w\x15{name}\r").join("") + "q")
+  browse_during(() => {
+    for move in moves.first_items(8) {
+      move.make() catch _ {}
+    }
+
+    before = contents_by_name()
+    _ = tasks.sleep(2s)
+    expect Fs.files["bad.txt"].starts_with("Record")
+    for at, now in contents_by_name() {
+      if before[at] is some(contents) and opened.has(contents) { expect now == contents }
+    }
+  })
+}
+
 test "a report is written in the current folder, wherever the data is" {
   run_as_written()
   Env.arguments = ["policy.cpy", "night/bad.dat"]
