@@ -10,7 +10,7 @@
 3. A damaged field is never shown as a value. I see its raw bytes, and the exact offset of the first bad one.
 4. A bad record never hides or shifts the next one. Every byte of the file is in a record that I can open.
 5. The filter shows every invalid record, and no other. While a search is in force, that's among the records found.
-6. My files are never changed: a report can't replace the layout, the data or the character table, under any name.
+6. My files are never changed: a report can't replace the layout, the data or the character table, under whatever name they have now.
 7. A search finds every record whose fields, as I see them on opening it, pass its tests, and no other.
 8. A report has every problem of the listed records, once each, and no other.
 9. A report's offsets and bytes are the ones that I see on opening the record.
@@ -50,6 +50,7 @@
 - A report's lines go by record, and then in the open record's order, whatever is folded. A type or a count that's blamed in several places has one line, where it's first blamed. Each occurrence of one is a field of its own, and one that's both an unknown type and a bad count has a line for each.
 - A report has all of a field's bytes, however long it is, and `X''` if the file has none. A record that's cut off in FILLER or unused room has a line under that name.
 - A report's name is used as it's typed, spaces included. One that's blank, has a slash or can't be written is refused and stays to be mended, and any file of that name is left as it was.
+- A file that has taken the name of the layout, the data or the table, as when an editor has saved the layout again, isn't replaced by a report either. A copy is another file, and so is one that was moved to another disk.
 - A report isn't written through a symbolic link, so a link's name is refused.
 - If the list has no invalid record, `w` says so and asks nothing.
 - The exit code is 0 after `q`, 130 after Ctrl-C, 1 if a file or the terminal can't be used, and 2 for a wrong command line.

@@ -11,15 +11,16 @@ import ./app { App }
 import ./charset
 import ./copybook/copybook
 import ./dataset { Dataset }
+import ./inputs { Inputs }
 import ./mistake { Mistake }
 import ./report/report_file
 import ./view/view
 
 // No file is changed but by writing a report.
-claim never uses files except [io.read, report_file.write]
+claim never uses files except [Inputs.load, report_file.write]
 
 // The limits can't say that only the files on the command line are read, so this does.
-claim before io.read(path, _) {
+claim before Inputs.load(_, path) {
   any cli.read<Options> returned options {
     path.bytes == options.layout.path().bytes
       or path.bytes == options.records.path().bytes
@@ -43,30 +44,28 @@ const time_to_stop = 5s
 
 type Refused { message: LogLine }
 
-fn parse_file<T: Owned>(file: cli.File, parse: fn(Str) -> T fails Mistake) -> T {
+fn parse_file<T: Owned>(
+  edit inputs: Inputs,
+  file: cli.File,
+  parse: fn(Str) -> T fails Mistake,
+) -> T {
   // A file that came from another system may have a byte-order mark, comments that aren't UTF-8, or
   // a Ctrl-Z at its end.
-  source = io.read(file.path()).utf8_lossy()
+  source = inputs.load(file.path()).utf8_lossy()
   parse(source.trim_prefix("\u{feff}").trim_end().trim_suffix("\x1a")) catch e {
     fail Refused { message: system.unquoted_line("{file.text()}:{e.line}: {e.message}") }
   }
 }
 
-fn load(options: Options) -> Dataset {
-  root = parse_file(options.layout, copybook.parse)
+fn load(edit inputs: Inputs, options: Options) -> Dataset {
+  root = parse_file(edit inputs, options.layout, copybook.parse)
   chars = if options.chars is some(file) {
-    parse_file(file, charset.parse)
+    parse_file(edit inputs, file, charset.parse)
   } else {
     charset.cp037()
   }
 
-  Dataset.new(io.read(options.records.path()), root, chars)
-}
-
-fn inputs_of(options: Options) -> List<Path> {
-  var inputs: List<Path> = [options.layout.path(), options.records.path()]
-  if options.chars is some(file) { inputs.push(file.path()) }
-  inputs
+  Dataset.new(inputs.load(options.records.path()), root, chars)
 }
 
 fn title_of(options: Options) -> Text {
@@ -76,7 +75,7 @@ fn title_of(options: Options) -> Text {
 fn short_name(file: cli.File) -> Text { file.text().cut_last('/').1 else file.text() }
 
 // Takes over the terminal, runs the view until it ends, and then puts the terminal back.
-fn run_on_screen(file: Dataset, title: Str, inputs: [Path]) -> ui.Ending {
+fn run_on_screen(file: Dataset, title: Str, inputs: Inputs) -> ui.Ending {
   // The mouse is left to the terminal, so that an offset can be selected and copied.
   options = ui.Options { uses_mouse: false, uses_alt: false }
   var app = App.new()
@@ -93,14 +92,15 @@ fn run_on_screen(file: Dataset, title: Str, inputs: [Path]) -> ui.Ending {
 
 fn main() -> u8 {
   options = cli.read<Options>("recview") catch e { return cli.report(e) }
-  file = load(options) catch e {
+  var inputs = Inputs.new()
+  file = load(edit inputs, options) catch e {
     return match e {
       Refused(refused) => io.report(1, "recview: {refused.message}")
       io.Error(reason) => io.report(1, "recview: {reason}")
     }
   }
 
-  ending = run_on_screen(file, title_of(options), inputs_of(options)) catch e {
+  ending = run_on_screen(file, title_of(options), inputs) catch e {
     return io.report(1, "recview: can't use the terminal: {e}")
   }
 

@@ -16,7 +16,9 @@ with Fs, Disk, FileInfo, FileControl = disk_with_files()
 
 fn write_policies(name: Str) -> Int {
   file = sample.policies()
-  write(name, file, file.invalid, ["policy.cpy", "policies.dat"])
+  var inputs = Inputs.new()
+  _ = inputs.load("policies.dat")
+  write(name, file, file.invalid, inputs)
 }
 
 // Why that name is refused. The refusal has to leave every file as it was.
@@ -32,7 +34,7 @@ fn reason_for(name: Str) -> Text {
 
 test "a report has the headings and the lines of the records given, and replaces any other" {
   (name, file) = (each("new.txt", "old.txt", " año 1 ", "-x", "..x"), sample.policies())
-  expect write(name, file, [13, 22], []) == 2
+  expect write(name, file, [13, 22], Inputs.new()) == 2
   expect Fs.files[name].utf8_lossy()
     == report.headings + report.lines(file, 13)[0] + report.lines(file, 22)[0]
 }
@@ -54,6 +56,28 @@ test "a file that's being browsed is never replaced, under any name" {
   file_details.make_hard_link("policies.dat", "hard")
   Fs.ignores_case = true
   expect reason_for(each("policies.dat", "POLICIES.DAT", "soft", "hard")).contains("being browsed")
+}
+
+test "a file that has taken an input's name isn't replaced, but any other may be" {
+  file = sample.policies()
+  var inputs = Inputs.new()
+  _ = inputs.load("policies.dat")
+  io.save("policies.dat", "saved again")
+  expect write("policies.dat", file, [], inputs) fails Refusal { .. }
+
+  io.remove("policies.dat")
+  for _ in 0..2 { expect write("new.txt", file, file.invalid, inputs) == 7 }
+}
+
+test "an input that's given the report's name while the lines are written isn't replaced" {
+  file = sample.policies()
+  var inputs = Inputs.new()
+  _ = inputs.load("policies.dat")
+  io.rename("policies.dat", "night.bad")
+  before = copy Fs.files
+  FileInfo.stat.answer_next(:failed(:missing))  // The name is still free at the first look.
+  expect write("night.bad", file, file.invalid, inputs) fails Refusal { .. }
+  expect Fs.files == before
 }
 
 test "a link can't lead a report to another file" {

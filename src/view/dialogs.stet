@@ -2,6 +2,7 @@
 import extra/term_ui as ui
 import ../app { App, Target }
 import ../dataset { Dataset }
+import ../inputs { Inputs }
 import ../report/report_file
 import ./look
 
@@ -27,7 +28,7 @@ const keys: List<(Text, Text)> = [
   ("q", "quit"),
 ]
 
-pub fn show(edit app: App, file: Dataset, inputs: [Path]) {
+pub fn show(edit app: App, file: Dataset, inputs: Inputs) {
   match app.dialog {
     none => {}
     some(:help) => help(edit app)
@@ -80,7 +81,7 @@ fn search(edit app: App, file: Dataset, take typed: Text, take reason: Text) {
   })
 }
 
-fn report(edit app: App, file: Dataset, inputs: [Path], take typed: Text, take reason: Text) {
+fn report(edit app: App, file: Dataset, inputs: Inputs, take typed: Text, take reason: Text) {
   ui.dialog("report", "Write the problems to a file", width: :fixed(68), () => {
     before = copy typed
     is_entered = ui.text_input("name", edit typed, placeholder: "a name, such as bad.txt")

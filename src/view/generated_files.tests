@@ -6,6 +6,7 @@ import ../app { App }
 import ../charset
 import ../copybook/copybook
 import ../dataset { Dataset }
+import ../inputs { Inputs }
 import ../model/fields
 import ../model/layouts
 import ../model/samples { Line, Sample }
@@ -40,7 +41,7 @@ fn Browser.new(seed: u64) -> Browser {
 fn Browser.press(edit self, keys: Str) -> List<Text> {
   @session.send_keys(keys, uses_alt: false)
   frame = @session.render((edit provider) => with ui.View = edit provider {
-    view.show(edit @app, @file, "", [])
+    view.show(edit @app, @file, "", Inputs.new())
   })
 
   frame.text().lines().map(line => squeezed(line.replace("│", " ").replace("▾", " ")))

@@ -2,6 +2,7 @@
 import extra/term_ui as ui
 import ../app { App }
 import ../dataset { Dataset }
+import ../inputs { Inputs }
 import ../sample
 import ./view
 
@@ -20,7 +21,7 @@ pub data Operator {
 pub fn Operator.press(edit self, keys: Str) {
   @session.send_keys(keys, uses_alt: false)
   frame = @session.render((edit provider) => with ui.View = edit provider {
-    view.show(edit @app, @file, "sample", [])
+    view.show(edit @app, @file, "sample", Inputs.new())
   })
 
   @lines = frame.text().lines().map(line => squeezed(line.replace("│", " ")))

@@ -3,6 +3,7 @@ import extra/term_ui as ui
 import extra/tui { Run }
 import ../app { App }
 import ../dataset { Dataset }
+import ../inputs { Inputs }
 import ../search/search { Search }
 import ./byte_pane
 import ./dialogs
@@ -10,8 +11,8 @@ import ./field_list
 import ./look
 import ./record_list
 
-// `title` names the file and the character table. `inputs` are the files that the operator opened.
-pub fn show(edit app: App, file: Dataset, title: Str, inputs: [Path]) {
+// `title` names the file and the character table.
+pub fn show(edit app: App, file: Dataset, title: Str, inputs: Inputs) {
   ui.intercept_keys(_ => {
     app.notice.clear()
     false

@@ -18,7 +18,7 @@ fn frame_after(keys: Str, file: Dataset, width: Size = 80) -> Frame {
   var app = App.new(), session = ui.Session.new((width, 24))
   session.send_keys(keys, uses_alt: false)
   session.render((edit provider) => with ui.View = edit provider {
-    show(edit app, file, "sample", [])
+    show(edit app, file, "sample", Inputs.new())
   })
 }
 
@@ -216,7 +216,7 @@ test "no keys at any size lose the place or get past the filter" (
     events = session.active_events()
     session.send_event(events[choice % events.size])
     _ = session.render((edit provider) => with ui.View = edit provider {
-      show(edit app, file, "", [])
+      show(edit app, file, "", Inputs.new())
     })
 
     expect app.record < 40 and (not app.is_filtered or file.is_invalid(app.record))
@@ -278,7 +278,7 @@ test "q quits from the list of keys too" {
   file = sample.policies()
   session.send_keys("?q", uses_alt: false)
   _ = session.render((edit provider) => with ui.View = edit provider {
-    show(edit app, file, "", [])
+    show(edit app, file, "", Inputs.new())
   })
 
   expect session.has_quit()
