@@ -1,7 +1,10 @@
 import random
+import ../charset
+import ../dataset { Dataset }
 import ../model/decks
 import ../model/fields
 import ../model/layouts
+import ../sample
 
 fn refusal(source: Str) -> Text {
   _ = parse(source) catch e { return "{e.line}: {e.message}" }
@@ -120,6 +123,14 @@ test "a clause that runs past column 72 isn't cut short" {
 }
 
 const past_the_code = "2: this line runs past column 72, where a card's code ends"
+
+test "a card that begins with tabs is refused, but free format may have them" {
+  source = sample.layout_source.utf8_lossy().replace("9(4) COMP.", "9(4)\n→COMP VALUE ZERO.")
+  expect refusal(source.replace("→", "\t\t")).starts_with("19: a tab ")
+  root = parse(source.replace("→", " ".repeat(16)))
+  expect Dataset.new(sample.bytes, root, charset.cp037()).invalid.size == 7
+  expect parse("01 R.\n\t05 A PIC 9(4)\n\t\tCOMP VALUE ZERO.\n\t05 B PIC XX.").size == 4
+}
 
 test "a comment ends at a lone CR" {
   expect parse("01 R.\r05 A PIC X. *> a note\r05 B PIC X.\r").size == 2
