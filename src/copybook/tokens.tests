@@ -1,3 +1,6 @@
+import random
+import ../model/fields { pick }
+
 fn kinds(source: Str) -> List<Kind> { split(source).map(token => token.kind) }
 
 test "a card's margins and comments are dropped" {
@@ -92,4 +95,30 @@ test "a marked continuation isn't taken for a comment, and a line of dashes is o
   above = each("       01 A PIC ZZ9.", "      *@WHEN K = 1")
   expect split("{above}\n*CHG1 -    99.") fails Mistake { line: 2, .. }
   expect split("{above}\n*{"-".repeat(60)}") == split(above)
+}
+
+// Perhaps a mark, and then any spaces and tabs, of which one is a tab in columns 1 to 6.
+fn any_tabbed_indent(edit rng: random.Rng) -> Text {
+  var indent = "{"A10 B"[..rng.below(6)].pad_end(rng.below(6))}\t"
+  for _ in 0..rng.below(8) { indent.push(pick(edit rng, " \t".bytes)) }
+  indent
+}
+
+test "however a card is indented by tabs, its code is refused and its comment is skipped" (
+  seed: u64,
+) {
+  var rng = random.new(seed)
+  (above, indent) = ("       01 A PIC 9.\n", any_tabbed_indent(edit rng))
+  code = each("COMP", "COMP VALUE ZERO.", "COMP *> a note", "PIC 9/99", "VALUE -1", "-1", ".")
+  expect split("{above}{indent}{code}") fails Mistake { line: 2, .. }
+
+  comment = each("", "* COMP VALUE ZERO.", "*> COMP", "*********", "/")
+  expect kinds("{above}{indent}{comment}") == kinds(above)
+  expect kinds("{above}{indent}*@ALWAYS") == kinds("{above}      *@ALWAYS")
+}
+
+test "a tab is a space in a card's code, and in a comment" {
+  expect kinds("{each("000100", "      ", "       ")}\tPIC\tX") == [:word("PIC"), :word("X")]
+  expect kinds("       01\n{each("*\tA note", "*\tA   * note", "      *\tA note")}")
+    == [:word("01")]
 }
