@@ -1,6 +1,7 @@
 # Notes
 
 ## Open questions
+- **Is a card refused for an early tab even if its text begins after the sixth character,** as with seven tabs? It is, since that text's column can't be told either. The ticket could also mean just text that's itself within the first six characters.
 - **May a report replace the layout, the data or the character table?** The ticket replaces any file that has the name, but rule 6 says that my files are never changed. The rule is kept for those three, so their names are refused. Any other file is replaced.
 - **Does a field that's both an unknown type and a bad count get one line in a report, or two?** It gets two, since the screen shows two different problems and none may be left out. The alternative is to keep only the first.
 
@@ -14,6 +15,7 @@
 7. A search finds every record whose fields, as I see them on opening it, pass its tests, and no other.
 8. A report has every problem of the listed records, once each, and no other.
 9. A report's offsets and bytes are the ones that I see on opening the record.
+10. No word of a layout's code is dropped or guessed at without my being told.
 
 ## Other rules
 - A layout is a COBOL copybook, in which a comment such as `*@WHEN FIELD = 'A'` says which overlay a type selects. One whose overlays have no such rule is refused.
@@ -32,6 +34,7 @@
 - A layout's lines may end in LF, CR LF, CR or NEL.
 - A layout is on cards unless a level number begins in columns 1 to 7. Columns 73 to 80 are taken for labels if some card has one after its entry's period. Otherwise a line that reaches them is refused, since it may be free format.
 - On cards, a comment may begin before column 7. But if the line could be code from column 7 on, it's refused, since the * may be a change mark.
+- On cards, a line with a tab among its first six characters is refused, unless it's a comment or has nothing after the tab. There, a comment is a line that begins with *, or has * or / first after its tabs.
 - On cards, a rule may run past column 72, but a label in columns 73 to 80 isn't part of it. If it can't be told which is there, the layout is refused.
 - An overlay may have several rules, but one rule can't be continued on the next card. A rule is refused if it repeats a type, or if more than one field in reach has the name that it gives.
 - A damaged or out-of-range DEPENDING ON count makes the record invalid, and no occurrence is read. Without `TO`, the least count is 0.

@@ -50,7 +50,7 @@ fn code_lines(source: [Str]) -> List<Line> {
   for index, whole in source {
     number = index + 1
     is_card = not is_free and not is_early_comment(number, whole, lines)
-    text = if is_card { columns(whole, indicator_column, whole.size) } else { copy whole }
+    text = if is_card { past_the_mark(number, whole) } else { copy whole }
 
     if text.trim_start().strip_prefix("*@") is some(rule) {
       label = if is_free { "" } else { rule_label(number, whole, is_labeled) }
@@ -84,6 +84,19 @@ fn is_early_comment(line: Size, card: Str, above: [Line]) -> Bool {
   }
 
   true
+}
+
+// A card from column 7 on. Nobody can tell where that is if a tab comes before it, so only a
+// comment may follow such a tab.
+fn past_the_mark(line: Size, card: Str) -> Text {
+  (mark, after_tab) = card.cut('\t')
+  is_tabbed = mark.char_count() < indicator_column and not card.trim_start().starts_with("*")
+  if is_tabbed and after_tab?.trim_start() is some(rest) {
+    if rest.is_empty() or rest[0] is '*' | '/' { return rest }
+    fail Mistake { line, message: "a tab in columns 1 to 6 could be any width, so use spaces" }
+  }
+
+  columns(card, indicator_column, card.size)
 }
 
 fn indicator(card: Str) -> Text { columns(card, indicator_column, indicator_column + 1).trim() }
