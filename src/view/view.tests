@@ -121,6 +121,16 @@ test "a short record leads to its first missing byte, and no further" {
   expect screen.contains("No byte at record offset 50, file offset 5042")
 }
 
+test "a record that ends in bytes that weren't read is listed as cut off, and n goes there" {
+  (size, first, name, offset) = each((1084, 1032, "COVER", 60), (3940, 3923, "CLAIM", 100))
+  contents = sample.bytes[..size]
+  expect frame_after(end, sample.with_bytes(contents), 100).text().contains("✗ {name}: cut off")
+  expect screen_after("{end}\r{each("", "\r")}", contents).contains("file offset {first} ")
+  screen = screen_after("{end}\r{each("", "\r")}n", contents)
+  expect screen.contains("No byte at record offset {offset}, file offset {size} ")
+  expect screen.contains("✗ {name}: the file ends here")
+}
+
 test "the arrows move among the bytes, and the field follows" {
   expect screen_after("f\r\r{left}").contains("Byte 0x00 at record offset 34")
   expect screen_after("f\r\r{left}").contains("✗ PREMIUM: bad digit at record offset 35")

@@ -35,6 +35,21 @@ test "writing again after a search replaces the report, with the problems of the
   expect operator.sees("Record 2 of 40") and operator.sees("13 found by POLICY-TYPE = 'H'")
 }
 
+test "a report says that the file is cut short, even in bytes that weren't read" {
+  cuts: List<(Size, Size, Text)> = [
+    (1084, 2, "9|COVER|cut off|60|1084|X'00022500000CE2'"),
+    (1149, 2, "9|FILLER|cut off|125|1149|X'4040'"),
+    (3940, 6, "31|CLAIM|cut off|100|3940|X'F2F0F2F6F0F3F1F5000382695CF2F0F2'"),
+  ]
+
+  for (size, earlier, last) in cuts {
+    var operator = Operator { file: sample.with_bytes(sample.bytes[..size]) }
+    operator.press("wbad.txt\r")
+    expect operator.sees("{earlier + 1} problems were written")
+    expect holds("bad.txt", all_problems[..1 + earlier] + [last])
+  }
+}
+
 test "problems are counted, and not records" {
   expect after("/PAID INVALID\rwq\r").sees("1 problem was written to q.")
   var contents = copy sample.bytes
