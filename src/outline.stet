@@ -97,8 +97,14 @@ pub spec fn lines_of(rows: [Row]) -> [reading.Line] { rows.map(row => row.line()
 pub fn of_record(root: Item, record: [u8], chars: Charset, room: Size = 0) -> List<Row> {
   claim lines_of(result) == reading.lines(root, 0, [0], Source { record, chars })
 
-  // A record that's missing bytes never passes for a sound one, whatever is read of it.
-  claim if record.size < root.size { result.any(row => row.problem is not none) }
+  // A short record is always cut off at its first missing byte, whatever is read of it.
+  claim if record.size < root.size {
+    any row in result {
+      row.problem is some(problem)
+        and problem.fault.reason is :cut_off
+        and problem.offset() == record.size
+    }
+  }
 
   // A field has a value or a problem, and never both.
   claim every row in result {

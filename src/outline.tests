@@ -210,7 +210,7 @@ test "in any layout, each byte is in one row, and a short record is flagged" (
   if record.size == root.size {
     expect covered == root.size
   } else {
-    expect covered > record.size and rows.any(row => row.problem is not none)
+    expect covered > record.size and rows.any(row => row.problem?.fault.reason == :cut_off)
   }
 }
 
@@ -273,7 +273,7 @@ test "in any layout, a short record is read up to its end, and flagged there" (s
   for _ in 0..3 {
     short = whole.cut_to(rng.below(whole.bytes.size))
     expect mismatch(source, root, short) is none
-    expect short.lines.any(line => line.blame is not none)
+    expect short.lines.any(line => line.blame?.reason == :cut_off)
   }
 }
 
