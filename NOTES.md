@@ -16,6 +16,7 @@
 8. A report has every problem of the listed records, once each, and no other.
 9. A report's offsets and bytes are the ones that I see on opening the record.
 10. No word of a layout's code is dropped or guessed at without my being told.
+11. A short record always has a `cut off` problem.
 
 ## Other rules
 - A layout is a COBOL copybook, in which a comment such as `*@WHEN FIELD = 'A'` says which overlay a type selects. One whose overlays have no such rule is refused.
@@ -40,6 +41,7 @@
 - A damaged or out-of-range DEPENDING ON count makes the record invalid, and no occurrence is read. Without `TO`, the least count is 0.
 - Only FILLER may follow a DEPENDING ON in its record or overlay, and it can't be in a repeated group unless it's in an overlay there. Other layouts are refused, since compilers disagree on their offsets.
 - Bytes left over at the end of the file are one short, invalid record. Its outline stops where its bytes do, and a field that's cut off is reported as that, whatever its other bytes hold. If that field is a type or a count, what it controls isn't read.
+- If the file ends in an overlay or a repeat that wasn't read, a row below its heading is cut off, with the same name and bytes. There's no such row if the heading's type or count is itself cut off.
 - The filter goes off or stays off, and says why, if no record is invalid, or none that the search found. Going to a valid record by its number or an offset turns it off.
 - A test in a search passes if any field of its name does, in a selected overlay and an occurrence within the count. Each test is judged separately.
 - A search sees a type field that only an overlay's heading shows, so `KIND = 'B'` finds a record that shows `by KIND "B"`.

@@ -54,16 +54,15 @@ pub fn Cursor.toggle_fold(edit self, rows: [Row]) {
   }
 }
 
-// Goes from a group to its first field, or from a field to its offending byte or else its first.
+// Goes from a problem to its offending byte, from a group to its first field, or from a field to
+// its first byte.
 pub fn Cursor.descend(edit self, rows: [Row]) {
-  claim if old @byte is none
-      and not has_children(rows, old @row)
-      and rows[old @row].problem is some(problem) {
+  claim if old @byte is none and rows[old @row].problem is some(problem) {
     @byte == problem.offset()
   }
 
   if @byte is not none { return }
-  if has_children(rows, @row) { return @move_to(rows, @row + 1) }
+  if rows[@row].problem is none and has_children(rows, @row) { return @move_to(rows, @row + 1) }
   start = @anchor()
   @move_to_byte(rows, rows[@row].landing_offset())
   @came_from = start

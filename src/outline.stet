@@ -87,6 +87,7 @@ pub spec fn Row.line(self) -> reading.Line {
     size: @span.size,
     picture: if @content is :field(field) { field.picture } else { none },
     offender: if @problem is some(problem) { problem.span.start + problem.fault.at } else { none },
+    is_cut_off: @problem is some(problem) and problem.fault.reason is :cut_off,
   }
 }
 
@@ -116,7 +117,7 @@ pub fn of_record(root: Item, record: [u8], chars: Charset, room: Size = 0) -> Li
   var reader = Reader { record, chars }
   reader.rows.reserve(room)
   reader.add_item(root, 0, 0)
-  proof reading.short_is_flagged(root, 0, [0], Source { record, chars })
+  proof reading.short_is_cut_off(root, 0, [0], Source { record, chars })
   reader.rows
 }
 
@@ -195,16 +196,14 @@ fn Reader.add_group(edit self, row: Row, items: [Item]) {
 
 fn Reader.add_repeat(edit self, row: Row, repeat: Repeat) {
   from row, repeat
-  proved require row.problem is none and row.content is :group
+  proved require row.problem is none and row.content is :group and row.span.start <= @record.size
   claim @adds(old self, reading.repeated(row.line(), repeat, @origins, @source()))
 
   heading = Row { ..row, content: :repeat(repeat) }
   var count: Size = repeat.max
   if repeat.counter is some(counter) {
-    count = repeat.count_for(@value_of(counter)) else {
-      @rows.push(Row { ..heading, problem: @blame(counter, :bad_count) })
-      return
-    }
+    count =
+      repeat.count_for(@value_of(counter)) else return @add_skipped(heading, counter, :bad_count)
   }
 
   @rows.push(heading)
@@ -227,19 +226,32 @@ fn Reader.add_repeat(edit self, row: Row, repeat: Repeat) {
 
 fn Reader.add_choice(edit self, row: Row, choice: Choice) {
   from row, choice
-  proved require row.problem is none and row.content is :group
+  proved require row.problem is none and row.content is :group and row.span.start <= @record.size
   claim @adds(old self, reading.chosen(row.line(), choice, @origins, @source()))
 
   heading = Row { ..row, content: :choice(choice.type_field, @span_of(choice.type_field)) }
-  index = choice.select(@value_of(choice.type_field)) else {
-    @rows.push(Row { ..heading, problem: @blame(choice.type_field, :unknown_type) })
-    return
-  }
+  index = choice.select(@value_of(choice.type_field))
+    else return @add_skipped(heading, choice.type_field, :unknown_type)
 
   @rows.push(heading)
   overlay = choice.overlays[index].item
   @add_item(overlay, row.span.start, row.depth + 1)
   @add_unused(row, overlay.size)
+}
+
+// Adds a heading whose type or count is of no use. Its bytes aren't read, so if the file ends in
+// them, a row below it says so, unless the type or the count is itself cut off.
+fn Reader.add_skipped(edit self, heading: Row, key: Reference, reason: Reason) {
+  from heading, key
+  proved require heading.problem is none and heading.content is not :field(_)
+  proved require heading.span.start <= @record.size and reason is not :cut_off
+  claim @adds(old self, @source().skipped(heading.line(), key, @origins))
+
+  problem = @blame(key, reason)
+  @rows.push(Row { ..heading, problem })
+  if heading.span.end() > @record.size and problem.fault.reason is not :cut_off {
+    @add_unread(Row { ..heading, occurrence: none, depth: heading.depth + 1 })
+  }
 }
 
 // Adds what's left of `parent` after its first `used` bytes.
@@ -265,6 +277,9 @@ fn Reader.value_of(self, field: Reference) -> Value? {
 fn Reader.blame(self, field: Reference, reason: Reason) -> Problem {
   from field
   claim result.span.start + result.fault.at == @source().blamed(field, @origins)
+  claim if reason is not :cut_off {
+    (result.fault.reason is :cut_off) == @source().lacks_key(field, @origins)
+  }
 
   whole = @span_of(field)
   span = Span { ..whole, start: min(whole.start, @record.size) }  // The file may end before it.

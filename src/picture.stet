@@ -58,6 +58,7 @@ spec fn is_all(bytes: [u8], fill: u8) -> Bool {
 pub fn Picture.first_fault(self, bytes: [u8], chars: Charset) -> Fault? {
   require bytes.size <= @size()
   claim if bytes.size < @size() { result is some(found) and found.at == bytes.size }
+  claim (result?.reason == :cut_off) == (bytes.size < @size())
   claim if bytes.size == @size() and self is :packed(numeric) {
     result == packed.first_fault(bytes, numeric)
   }

@@ -15,6 +15,7 @@ pub spec data Line {
   size: Int,
   picture: Picture? = none,
   offender: Int? = none,
+  is_cut_off: Bool = false,
 }
 
 // The lines of an item that begins at `start`. `origins` has the start of the record, and then that
@@ -26,7 +27,15 @@ pub spec fn lines(item: Item, start: Int, origins: [Int], source: Source) -> [Li
   heading = Line { name: item.name.bytes, start, size: item.size }
   match item.shape {
     :field(field) => {
-      [Line { ..heading, picture: field.picture, offender: source.offender(field.picture, start) }]
+      offender = source.offender(field.picture, start)
+      [
+        Line {
+          ..heading,
+          picture: field.picture,
+          offender,
+          is_cut_off: source.lacks(start, item.size),
+        },
+      ]
     }
     :filler => [source.unread(heading)]
     :group(items) => [heading] + group_lines(items, items.size, start, origins, source)
@@ -40,7 +49,7 @@ pub spec fn chosen(heading: Line, choice: Choice, origins: [Int], source: Source
   claim if heading.picture is none { blame_own_bytes(result, source) }
 
   index = choice.select(source.key(choice.type_field, origins))
-    else return [Line { ..heading, offender: source.blamed(choice.type_field, origins) }]
+    else return source.skipped(heading, choice.type_field, origins)
   overlay = choice.overlays[index].item
   [heading] + lines(overlay, heading.start, origins, source) + source.unused(heading, overlay.size)
 }
@@ -52,7 +61,7 @@ pub spec fn repeated(heading: Line, repeat: Repeat, origins: [Int], source: Sour
   var count: Int = repeat.max
   if repeat.counter is some(counter) {
     count = repeat.count_for(source.key(counter, origins))
-      else return [Line { ..heading, offender: source.blamed(counter, origins) }]
+      else return source.skipped(heading, counter, origins)
   }
 
   [heading]
@@ -117,9 +126,31 @@ pub spec fn Source.blamed(self, field: Reference, origins: [Int]) -> Int {
   @offender(field.picture, start) else start
 }
 
+// Whether the record ends before these bytes do.
+pub spec fn Source.lacks(self, start: Int, size: Int) -> Bool { start + size > @record.size }
+
+pub spec fn Source.lacks_key(self, field: Reference, origins: [Int]) -> Bool {
+  @lacks(key_start(field, origins), field.picture.size())
+}
+
+// A heading whose type or count is blamed. If the record ends in its bytes, either that field is
+// cut off or they are.
+pub spec fn Source.skipped(self, heading: Line, key: Reference, origins: [Int]) -> [Line] {
+  first = Line { ..heading, offender: @blamed(key, origins), is_cut_off: @lacks_key(key, origins) }
+  if @lacks(heading.start, heading.size) and not first.is_cut_off {
+    [first, @unread(heading)]
+  } else {
+    [first]
+  }
+}
+
 // Bytes that nothing reads may hold anything, but they have to be there.
 pub spec fn Source.unread(self, line: Line) -> Line {
-  if line.start + line.size > @record.size { Line { ..line, offender: @record.size } } else { line }
+  if @lacks(line.start, line.size) {
+    Line { ..line, offender: @record.size, is_cut_off: true }
+  } else {
+    line
+  }
 }
 
 // What's left of `parent` after its first `used` bytes.

@@ -24,46 +24,50 @@ pub proof fn nothing_is_past_the_end(
 
 pub spec fn is_flagged(found: [Line]) -> Bool { found.any(line => line.offender is not none) }
 
-// An item that the record ends in has a line that's flagged.
-pub proof fn short_is_flagged(item: Item, start: Int, origins: [Int], source: Source) {
-  require start >= 0
+spec fn is_cut_off(found: [Line], source: Source) -> Bool {
+  found.any(line => line.is_cut_off and line.offender == source.record.size)
+}
+
+// An item that the record ends in has a line that's cut off there.
+pub proof fn short_is_cut_off(item: Item, start: Int, origins: [Int], source: Source) {
+  require start >= 0, origins.all(origin => origin >= 0)
   claim if start <= source.record.size < start + item.size {
-    is_flagged(lines(item, start, origins, source))
+    is_cut_off(lines(item, start, origins, source), source)
   }
 
   match item.shape {
     :field(_) | :filler => {}
-    :group(items) => short_group_is_flagged(items, items.size, start, origins, source)
+    :group(items) => short_group_is_cut_off(items, items.size, start, origins, source)
     :repeat(repeat) => {
       prove every count in 0..=repeat.max {
         if start <= source.record.size < start + count * repeat.element.size {
-          is_flagged(repeat_lines(repeat, count, start, origins, source))
+          is_cut_off(repeat_lines(repeat, count, start, origins, source), source)
         }
       } by {
-        short_repeat_is_flagged(repeat, count, start, origins, source)
+        short_repeat_is_cut_off(repeat, count, start, origins, source)
       }
     }
     :choice(choice) => if choice.select(source.key(choice.type_field, origins)) is some(index) {
-      short_is_flagged(choice.overlays[index].item, start, origins, source)
+      short_is_cut_off(choice.overlays[index].item, start, origins, source)
     }
   }
 }
 
-proof fn short_group_is_flagged(
+proof fn short_group_is_cut_off(
   items: [Item],
   count: Int,
   start: Int,
   origins: [Int],
   source: Source,
 ) {
-  require start >= 0, 0 <= count <= items.size
+  require start >= 0, origins.all(origin => origin >= 0), 0 <= count <= items.size
   claim if start <= source.record.size < start + items[..count].sum(item => item.size) {
-    is_flagged(group_lines(items, count, start, origins, source))
+    is_cut_off(group_lines(items, count, start, origins, source), source)
   }
 
   if count > 0 {
-    short_group_is_flagged(items, count - 1, start, origins, source)
-    short_is_flagged(
+    short_group_is_cut_off(items, count - 1, start, origins, source)
+    short_is_cut_off(
       items[count - 1],
       start + items[..count - 1].sum(item => item.size),
       origins,
@@ -72,21 +76,21 @@ proof fn short_group_is_flagged(
   }
 }
 
-proof fn short_repeat_is_flagged(
+proof fn short_repeat_is_cut_off(
   repeat: Repeat,
   count: Int,
   start: Int,
   origins: [Int],
   source: Source,
 ) {
-  require start >= 0, count >= 0
+  require start >= 0, origins.all(origin => origin >= 0), count >= 0
   claim if start <= source.record.size < start + count * repeat.element.size {
-    is_flagged(repeat_lines(repeat, count, start, origins, source))
+    is_cut_off(repeat_lines(repeat, count, start, origins, source), source)
   }
 
   if count > 0 {
     spec origin = start + (count - 1) * repeat.element.size
-    short_repeat_is_flagged(repeat, count - 1, start, origins, source)
-    short_is_flagged(repeat.element.value, origin, origins + [origin], source)
+    short_repeat_is_cut_off(repeat, count - 1, start, origins, source)
+    short_is_cut_off(repeat.element.value, origin, origins + [origin], source)
   }
 }

@@ -49,6 +49,14 @@ pub fn Sample.cut_to(self, size: Size) -> Sample {
       unread_depth = line.depth
     } else {
       short.lines.push(line)
+
+      // The file ends in an overlay or a repeat that wasn't read.
+      if line.blame is not none and size < line.start + line.size {
+        raw = @bytes[line.start..size]
+        blame = Blame { field: line.label, raw, offset: size, reason: :cut_off }
+        short.lines.push(Line { ..line, depth: line.depth + 1, shown: none, blame })
+        short.needs.push(Need { field: line.label, start: line.start, end: line.start + line.size })
+      }
     }
   }
 

@@ -17,7 +17,9 @@ pub fn any_search(edit rng: Rng, records: [Sample]) -> Wanted? {
   var candidates = List<Test>()
   for record in records {
     for at, line in record.lines {
-      if line.blame is some(blame) and blame.field is not "FILLER" | "(unused)" {
+      // Bytes that weren't read have their heading's name, which may be a group's.
+      is_unread = at > 0 and record.lines[at - 1].label == line.label
+      if line.blame is some(blame) and blame.field is not "FILLER" | "(unused)" and not is_unread {
         candidates.push(Test { field: blame.field, verb: "INVALID" })
       }
 

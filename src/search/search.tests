@@ -51,6 +51,11 @@ test "INVALID finds the field that's blamed, and an unknown type or a bad count 
   expect policies("CLAIM-COUNT {each("INVALID", "= 7")}") == [31]
 }
 
+test "INVALID finds a repeated field that's cut off, even if its count is bad" {
+  file = file_of("01 R. 05 K PIC 9. 05 N PIC X OCCURS 0 TO 2 DEPENDING ON K.", "F7C1C1 F7C1")
+  expect found_in(file, "N INVALID") == [2] and found_in(file, "K INVALID") == [1, 2]
+}
+
 test "a long amount is compared exactly, and LOW-VALUES isn't text" {
   file = file_of(
     "01 R. 05 N PIC S9(19)V99 COMP-3. 05 T PIC X(2).",

@@ -51,7 +51,8 @@ pub fn show(edit place: Cursor, file: Dataset, index: Size, rows: [Row], max_lin
 
     // An unknown type or a bad count is a problem of the row that the byte controls.
     blamed = rows.first_where(each => each.problem?.offset() == offset)
-    if (row.problem else blamed?.problem) is some(problem) {
+    is_own = row.problem?.offset() == offset or blamed is none
+    if (if is_own { row.problem } else { blamed?.problem }) is some(problem) {
       ui.text(explanation(problem, offset), style: look.damaged)
     } else {
       ui.label(row.value(dump.record, file.chars)?.shown() else "")

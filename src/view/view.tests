@@ -131,6 +131,12 @@ test "a record that ends in bytes that weren't read is listed as cut off, and n 
   expect screen.contains("✗ {name}: the file ends here")
 }
 
+test "a type's byte is explained as unknown, even among bytes that are cut off" {
+  file = file_of("*@WHEN K = 'A'\n01 A. 05 K PIC X. 05 N PIC 99.", [0xc2, 0xf1])
+  expect frame_after("\r\r", file).text().contains("✗ K: no overlay is listed")
+  expect frame_after("\r\rn", file).text().contains("✗ (overlay): the file ends here")
+}
+
 test "the arrows move among the bytes, and the field follows" {
   expect screen_after("f\r\r{left}").contains("Byte 0x00 at record offset 34")
   expect screen_after("f\r\r{left}").contains("✗ PREMIUM: bad digit at record offset 35")
