@@ -36,6 +36,44 @@ test "a rule has to name just one field" {
   expect with_rules("*@WHEN {name} = 'A'", "").starts_with("2: {name} isn't a field")
 }
 
+test "a rule can't name two fields, even if one of them is redefined" {
+  source = """
+    01 R.
+       05 HDR.
+          10 KIND PIC X.
+       05 ITEM.
+    *@ALWAYS
+          10 KIND PIC X.
+          10 KIND-N REDEFINES KIND PIC 9.
+          10 B PIC X(2).
+    *@WHEN KIND = '1'
+          10 NOTE REDEFINES B PIC X(2).
+    *@WHEN KIND = '2'
+          10 PAID REDEFINES B PIC S999 COMP-3.
+    """
+
+  expect refusal(source) == "9: more than one field is named KIND"
+}
+
+test "each kind of record may have a type field of the same name" {
+  source = """
+    *@WHEN KIND = 'H'
+    01 HDR.
+       05 KIND PIC X.
+       05 H PIC X(2).
+    *@WHEN KIND = 'D'
+    01 DET.
+       05 KIND PIC X.
+       05 D PIC S999 COMP-3.
+    """
+
+  file = Dataset.new([0xc8, 0xc1, 0xc1, 0xc4, 0x40, 0x40], parse(source), charset.cp037())
+  expect file.invalid == [1]
+  expect file.rows(1).filter_map(row => row.problem) is [problem]
+    and problem.field == "D"
+    and problem.fault.reason is :bad_packed_sign
+}
+
 test "a type has to suit its field" {
   (field, code) = each(("K", "'AB'"), ("K", "1"), ("N", "'1'"))
   expect with_rules("*@WHEN {field} = {code}", "") == "2: {field} can never be {code}"
