@@ -55,6 +55,49 @@ test "a rule can't name two fields, even if one of them is redefined" {
   expect refusal(source) == "9: more than one field is named KIND"
 }
 
+// Where each type and each count is read from, or else why the layout is refused.
+fn keys_or_refusal(source: Str) -> Text {
+  root = parse(source) catch e { return "{e.line}: {e.message}" }
+  "{keys_in(root)}"
+}
+
+fn keys_in(item: Item) -> List<Reference> {
+  match item.shape {
+    :field(_) | :filler => []
+    :group(items) => items.flat_map(keys_in)
+    :repeat(repeat) =>
+      [copy repeat.counter].filter_map(each => each) + keys_in(repeat.element.value)
+    :choice(choice) =>
+      [copy choice.type_field] + choice.overlays.flat_map(each => keys_in(each.item))
+  }
+}
+
+test "a field that's always read is as much in reach under *@ALWAYS" (seed: u64) {
+  var rng = random.new(seed)
+  original = layouts.any_layout(edit rng).copybook()
+  keys = keys_in(parse(original))
+  if keys.is_empty() { return }
+
+  for at, line in original.lines() {
+    // This is any entry that isn't an overlay. Half the time it takes a type's or a count's name.
+    [level, word, ..] = line.words().list() else continue
+    own = word.trim_suffix(".")
+    is_overlay = line.contains("REDEFINES")
+      or original.contains("REDEFINES {own} ")
+      or original.contains("REDEFINES {own}.")
+      or (at > 0 and original.lines()[at - 1].starts_with("*@"))
+    if level == "1" or not own.starts_with("N") or line.starts_with("*@") or is_overlay { continue }
+
+    name = if rng.chance(0.5) { copy own } else { fields.pick(edit rng, keys).name }
+    var lines = original.lines().map(each => copy each)
+    entry = line.replace(" {own}", " {name}")
+    lines[at] = "\n{entry}"
+    expected = keys_or_refusal(lines.join("\n"))
+    lines[at] = "*@ALWAYS\n{entry}"
+    expect keys_or_refusal(lines.join("\n")) == expected
+  }
+}
+
 test "each kind of record may have a type field of the same name" {
   source = """
     *@WHEN KIND = 'H'
