@@ -38,6 +38,7 @@
 - On cards, a line with a tab among its first six characters is refused, unless it's a comment or has nothing after the tab. There, a comment is a line that begins with *, or has * or / first after its tabs.
 - On cards, a rule may run past column 72, but a label in columns 73 to 80 isn't part of it. If it can't be told which is there, the layout is refused.
 - An overlay may have several rules, but one rule can't be continued on the next card. A rule is refused if it repeats a type, or if more than one field in reach has the name that it gives.
+- A field under `*@ALWAYS` is in reach of a rule or a DEPENDING ON like any other. One that's never read isn't, and nor is one in another repeat or in an overlay that another type selects.
 - A damaged or out-of-range DEPENDING ON count makes the record invalid, and no occurrence is read. Without `TO`, the least count is 0.
 - Only FILLER may follow a DEPENDING ON in its record or overlay, and it can't be in a repeated group unless it's in an overlay there. Other layouts are refused, since compilers disagree on their offsets.
 - Bytes left over at the end of the file are one short, invalid record. Its outline stops where its bytes do, and a field that's cut off is reported as that, whatever its other bytes hold. If that field is a type or a count, what it controls isn't read.

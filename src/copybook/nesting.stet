@@ -18,6 +18,11 @@ pub fn Area.only_node(self) -> read Node? {
   if @nodes is [node] and node.entry.rules.is_empty() { node } else { none }
 }
 
+// Returns none if a type chooses how the area is read.
+pub fn Area.fixed_node(self) -> read Node? {
+  @only_node() else @nodes.first_where(node => node.entry.rules.has(:always))
+}
+
 // A group's USAGE and SIGN apply to each field in it that doesn't have its own.
 data Defaults { usage: Usage = :display, sign: SignPlace = SignPlace {} }
 

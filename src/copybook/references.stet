@@ -7,7 +7,7 @@ import ./nesting { Node }
 pub data Place { repeats: Size = 0, offset: Size = 0 }
 
 // The fields that one occurrence of this node has exactly once. That leaves out those in a repeat
-// or an overlay below it.
+// below it, or in an overlay that isn't always read.
 pub fn fixed_fields(node: Node, place: Place) -> List<Reference> {
   match node.body {
     :field(field) => {
@@ -17,7 +17,7 @@ pub fn fixed_fields(node: Node, place: Place) -> List<Reference> {
     :group(areas) => {
       var fields = List<Reference>(), next = place
       for area in areas {
-        if area.only_node() is some(child) { fields.append(unrepeated_fields(child, next)) }
+        if area.fixed_node() is some(child) { fields.append(unrepeated_fields(child, next)) }
         next.offset += area.size
       }
 
