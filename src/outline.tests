@@ -285,3 +285,8 @@ test "spaces are a zero in a field that's BLANK WHEN ZERO, if they fill it" {
   expect lines(source, "f14040") == ["A@0 not_digit@1"]
   expect lines("01 A PIC 9V99.", "404040") == ["A@0 not_digit@0"]
 }
+
+test "a group's SIGN clause passes over its unsigned fields" {
+  expect lines("01 R. 05 G SIGN LEADING SEPARATE. 10 U PIC 99. 10 S PIC S99.", "f1f2 4ef1f2")[2..]
+    == ["  U@0 12", "  S@2 +12"]
+}

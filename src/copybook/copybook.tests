@@ -257,6 +257,21 @@ test "a condition or a second name changes nothing, or is refused if it has no p
   expect layout_of("{above}\n{extra}\n{below}") is none
 }
 
+test "an entry that no compiler accepts is refused at its line" {
+  entry = each(
+    "05 USAGE PIC S999 COMP-3.",
+    "05 SIGN PIC X.",
+    "05 BLANK PIC 99.",
+    "05 N PIC 999 SIGN LEADING SEPARATE.",
+  )
+  expect refusal("01 R.\n05 A PIC X.\n{entry}").starts_with("3: ")
+}
+
+test "an entry that begins with a whole clause is FILLER" {
+  root = parse("01 R.\n05 A PIC X.\n{each("05 USAGE COMP-3 PIC S999.", "05 PIC X.")}")
+  expect root.shape is :group([_, Item { name: "FILLER", shape: :filler, .. }])
+}
+
 test "a comma before an entry's period is part of its picture" {
   expect parse("01 R. 05 A PIC 999,. 05 B PIC X.").size == 5
 }
