@@ -111,3 +111,52 @@ test "words that are skipped don't swallow a count, a usage or a group" {
   )
   expect entries_of("01 A.\n{second}") fails Mistake { line: 2, .. }
 }
+
+// Each clause at its longest, and the parts of it that are whole clauses too.
+const clauses: List<(Text, List<Text>)> = [
+  ("USAGE IS COMP-3", ["COMP-3"]),
+  ("USAGE DISPLAY", ["DISPLAY"]),
+  (
+    "SIGN IS LEADING SEPARATE CHARACTER",
+    ["SIGN IS LEADING", "SIGN IS LEADING SEPARATE", "LEADING"],
+  ),
+  ("SIGN TRAILING", ["TRAILING"]),
+  ("BLANK WHEN ZERO", []),
+  ("BLANK ZEROES", []),
+  ("JUSTIFIED RIGHT", ["JUSTIFIED"]),
+  ("VALUE IS ALL ZEROS", []),
+  ("OCCURS 1 TO 2 TIMES DEPENDING ON N", ["OCCURS 1"]),
+  ("INDEXED BY I", []),
+  ("ASCENDING KEY IS K", []),
+  ("REDEFINES A", []),
+]
+
+test "a clause that's cut short is refused, wherever it is in its entry" {
+  (clause, whole) = each(clauses)
+  words = clause.words().list()
+  entry = each("05 _ PIC S9.", "05 B _ PIC S9.", "05 B PIC S9 _.", "05 B PIC S9 _ JUST.", "05 _.")
+  for size in 1..=words.size {
+    start = words[..size].join(" ")
+    source = "01 A.\n{entry.replace("_", start)}"
+    if size == words.size or whole.has(start) {
+      expect entries_of(source).size == 2
+    } else {
+      expect entries_of(source) fails Mistake { line: 2, .. }
+    }
+  }
+}
+
+test "a field is never left without its name, unless that's a whole clause" {
+  (clause, whole) = each(clauses + [("EJECT SKIP1 SKIP2 SKIP3", [])])
+  for word in clause.words() {
+    found = entries_of("05 {word} PIC S9.") catch _ { continue }
+    expect found[0].name == word or whole.has(word)
+  }
+}
+
+test "a SIGN clause is never ignored for want of an S" {
+  sign = "{each("", "SIGN ", "SIGN IS ")}{each("LEADING", "TRAILING")}{each("", " SEPARATE")}"
+  picture = each("999", "9V9 COMP-3", "X", "-99")
+  entry = each("05 B PIC {picture} {sign}.", "05 {sign} PIC {picture}.")
+  expect entries_of("01 A.\n{entry}") fails Mistake { line: 2, .. }
+}
