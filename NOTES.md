@@ -2,6 +2,7 @@
 
 ## Open questions
 - **Is a card refused for an early tab even if its text begins after the sixth character,** as with seven tabs? It is, since that text's column can't be told either. The ticket could also mean just text that's itself within the first six characters.
+- **Should a whole clause that can't apply to its field be refused,** such as SIGN on a signed COMP-3, or BLANK WHEN ZERO on text? It's accepted, since it changes no size or value, and the ticket's refusals don't include it. So a field that's named TRAILING or JUST can still be FILLER.
 - **May a report replace the layout, the data or the character table?** The ticket replaces any file that has the name, but rule 6 says that my files are never changed. The rule is kept for those three, so their names are refused. Any other file is replaced.
 - **Does a field that's both an unknown type and a bad count get one line in a report, or two?** It gets two, since the screen shows two different problems and none may be left out. The alternative is to keep only the first.
 
@@ -32,6 +33,8 @@
 - An edited picture, such as `ZZ9.99`, is text, and isn't checked against its picture. VALUE clauses and levels 66 and 88 are ignored.
 - FILLER, the room that a short overlay leaves, and occurrences beyond the count may hold anything.
 - A text type is compared exactly, apart from trailing spaces, and a numeric one by its value. An overlay with no rule, beside ones that have rules, is never read.
+- An entry is refused if a clause is unfinished, as when a field is named USAGE, SIGN or BLANK, or if it has its own SIGN clause and no S in its picture. One that begins with a whole clause is FILLER. A group's SIGN clause passes over its unsigned fields.
+- EJECT and SKIP1 to SKIP3 are ignored between entries, or on a line of their own. Elsewhere they're ordinary words.
 - A layout's lines may end in LF, CR LF, CR or NEL.
 - A layout is on cards unless a level number begins in columns 1 to 7. Columns 73 to 80 are taken for labels if some card has one after its entry's period. Otherwise a line that reaches them is refused, since it may be free format.
 - On cards, a comment may begin before column 7. But if the line could be code from column 7 on, it's refused, since the * may be a change mark.

@@ -35,7 +35,9 @@ pub fn Entry.mistake(self, predicate: Str) -> Mistake {
 
 type Clause =
   | picture
+  | before_usage
   | usage(Usage)
+  | before_sign
   | sign
   | blank
   | occurs
@@ -43,16 +45,20 @@ type Clause =
   | redefines
   | values
   | names
-  | noise
+  | justified
+  | zero  // These two are only words within a clause.
+  | inner
   | unsupported
 
 // The clause that a word begins. Those that don't affect a record's bytes are skipped.
 table clause_of(word: Str) -> Clause? {
   "PIC" or "PICTURE"                         => :picture
+  "USAGE"                                    => :before_usage
   "DISPLAY"                                  => :usage(:display)
   "COMP-3" or "COMPUTATIONAL-3" or "PACKED-DECIMAL" => :usage(:packed)
   "COMP" or "COMP-4" or "COMP-5" or "BINARY" => :usage(:binary)
   "COMPUTATIONAL" or "COMPUTATIONAL-4" or "COMPUTATIONAL-5" => :usage(:binary)
+  "SIGN"                                     => :before_sign
   "LEADING" or "TRAILING"                    => :sign
   "BLANK"                                    => :blank
   "OCCURS"                                   => :occurs
@@ -60,8 +66,9 @@ table clause_of(word: Str) -> Clause? {
   "REDEFINES"                                => :redefines
   "VALUE" or "VALUES"                        => :values
   "INDEXED" or "ASCENDING" or "DESCENDING"   => :names
-  "USAGE" or "SIGN" or "IS" or "JUST" or "JUSTIFIED" or "RIGHT" => :noise
-  "WHEN" or "ZERO" or "ZEROS" or "ZEROES"    => :noise
+  "JUST" or "JUSTIFIED"                      => :justified
+  "ZERO" or "ZEROS" or "ZEROES"              => :zero
+  "IS" or "RIGHT" or "WHEN"                  => :inner
   "COMP-1" or "COMP-2" or "COMPUTATIONAL-1" or "COMPUTATIONAL-2" => :unsupported
   "COMP-6" or "COMP-N" or "COMP-X" or "DISPLAY-1" => :unsupported
   "COMPUTATIONAL-6" or "COMPUTATIONAL-N" or "COMPUTATIONAL-X" => :unsupported
@@ -132,6 +139,10 @@ fn parse_entry(edit words: Words) -> Entry? {
   if level is 66 | 88 {
     // Without its period, it would swallow the next entry and shift all the others.
     if holds_entry(words.kinds) { fail words.mistake("this entry doesn't end with a period") }
+    if words.kinds.last() is some(:word(last)) and needs_more(last) {
+      fail words.mistake("expected something after {last}")
+    }
+
     return none
   }
 
@@ -142,6 +153,10 @@ fn parse_entry(edit words: Words) -> Entry? {
   var entry = Entry { line: words.line, level }
   if words.name() is some(name) { entry.name = name }
   while not words.is_done() { parse_clause(edit words, edit entry) }
+  if entry.sign is not none and entry.picture is some(written) and not written.starts_with("S") {
+    fail entry.mistake("has a SIGN clause, but no S in its picture")
+  }
+
   entry
 }
 
@@ -168,6 +183,10 @@ table is_value_word(word: Str) -> Bool {
   else => false
 }
 
+fn needs_more(word: Str) -> Bool {
+  word is "VALUE" | "VALUES" | "IS" | "ARE" | "THRU" | "THROUGH" | "RENAMES"
+}
+
 fn has_letter(word: Str) -> Bool { word.bytes.any(byte => byte.is_letter()) }
 
 fn parse_clause(edit words: Words, edit entry: Entry) {
@@ -178,27 +197,51 @@ fn parse_clause(edit words: Words, edit entry: Entry) {
       words.skip("IS")
       entry.picture = words.word("a picture")
     }
+    :before_usage => {
+      words.skip("IS")
+      if words.next_clause() is not some(:usage(_) | :unsupported) {
+        fail words.mistake("expected a usage, such as COMP-3, after USAGE")
+      }
+    }
     :usage(usage) if entry.usage is none => entry.usage = usage
+    :before_sign => {
+      words.skip("IS")
+      if words.next_clause() is not some(:sign) {
+        fail words.mistake("expected LEADING or TRAILING after SIGN")
+      }
+    }
     :sign if entry.sign is none => {
-      entry.sign = SignPlace { is_leading: word == "LEADING", is_separate: words.eat("SEPARATE") }
-      words.skip("CHARACTER")
+      is_separate = words.eat("SEPARATE")
+      if is_separate { words.skip("CHARACTER") }
+      entry.sign = SignPlace { is_leading: word == "LEADING", is_separate }
     }
     :occurs if entry.occurs is none => entry.occurs = parse_occurs(edit words)
-    :redefines if entry.redefines is none => entry.redefines = words.word("a name")
+    :redefines if entry.redefines is none => entry.redefines = words.name_after(word)
     :picture | :usage(_) | :sign | :occurs | :redefines => {
       fail words.mistake("{word} repeats or contradicts an earlier clause")
     }
-    :blank => entry.is_blank_when_zero = true
+    :blank => {
+      words.skip("WHEN")
+      wanted = "WHEN ZERO after BLANK"
+      if clause_of(words.word(wanted)) is not some(:zero) {
+        fail words.mistake("expected {wanted}")
+      }
+
+      entry.is_blank_when_zero = true
+    }
     :depending => fail words.mistake("DEPENDING ON belongs just after the count of an OCCURS")
     :values => {
       for optional in ["IS", "ALL", "X"] { words.skip(optional) }
+      if words.next_clause() is not none | some(:zero) { fail words.mistake("expected a value") }
       _ = words.next("a value")
     }
     :names => {
       for optional in ["BY", "KEY", "IS"] { words.skip(optional) }
+      _ = words.name_after(word)
       while words.name() is not none {}
     }
-    :noise => {}
+    :justified => words.skip("RIGHT")
+    :zero | :inner => fail words.mistake("{word} can't be a name, or begin a clause")
     :unsupported => fail words.mistake("{word} isn't supported")
   }
 }
@@ -215,7 +258,7 @@ fn parse_occurs(edit words: Words) -> Occurs {
   words.skip("TIMES")
   if words.eat("DEPENDING") {
     words.skip("ON")
-    return Occurs { min: low, max: most, depending_on: words.word("a name") }
+    return Occurs { min: low, max: most, depending_on: words.name_after("DEPENDING") }
   }
 
   if is_range { fail words.mistake("expected DEPENDING ON") }
@@ -251,6 +294,14 @@ fn Words.eat(edit self, wanted: Str) -> Bool {
 }
 
 fn Words.skip(edit self, optional: Str) { _ = @eat(optional) }
+
+fn Words.next_clause(self) -> Clause? {
+  if @kinds.get(@at) is some(:word(word)) { clause_of(word) } else { none }
+}
+
+fn Words.name_after(edit self, keyword: Str) -> Text {
+  @name() else fail @mistake("expected a name after {keyword}")
+}
 
 // Takes the next word if it can be a name.
 fn Words.name(edit self) -> Text? {

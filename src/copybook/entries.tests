@@ -80,6 +80,9 @@ test "an entry that might shift the fields is refused at its line" {
     "05\nB\nPIC 'X'.",
     "05\nB PIC X",
     "77 B PIC X.",
+    "05 B PIC 999 VALUE COMP-3.",
+    "05 B PIC S9 LEADING CHARACTER.",
+    "88 B VALUE 1 THRU.",
   )
   expect entries_of("01 A.\n{second}") fails Mistake { line: 2, .. }
 }

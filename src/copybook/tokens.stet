@@ -26,7 +26,12 @@ pub fn split(source: Str) -> List<Token> {
     if line.is_rule {
       tokens.push(Token { line: line.number, kind: :rule(kinds) })
     } else {
-      for kind in kinds { tokens.push(Token { line: line.number, kind }) }
+      for kind in kinds {
+        // These words only lay out a listing, but within an entry's line they could be names.
+        is_apart = kinds.size == 1 or tokens.last()?.kind is not some(:word(_) | :literal(_))
+        if is_apart and kind is :word("EJECT" | "SKIP1" | "SKIP2" | "SKIP3") { continue }
+        tokens.push(Token { line: line.number, kind })
+      }
     }
   }
 
@@ -209,6 +214,6 @@ pub fn cut_literal(text: Str) -> (Text, Str)? {
 fn add_word(edit kinds: List<Kind>, text: Str) {
   bare = text.strip_suffix(".") else text.strip_suffix(",") else text.trim_suffix(";")
   word = bare.upper_ascii()
-  if word is not "" | "EJECT" | "SKIP1" | "SKIP2" | "SKIP3" { kinds.push(:word(word)) }
+  if not word.is_empty() { kinds.push(:word(word)) }
   if text.ends_with(".") { kinds.push(:period) }
 }

@@ -122,3 +122,7 @@ test "a tab is a space in a card's code, and in a comment" {
   expect kinds("       01\n{each("*\tA note", "*\tA   * note", "      *\tA note")}")
     == [:word("01")]
 }
+
+test "a listing's word is skipped between entries, or on a line of its own" {
+  expect kinds("01 A\nSKIP2\nCOMP. EJECT\nSKIP1 05 B") == kinds("01 A COMP. 05 B")
+}

@@ -39,7 +39,9 @@ pub fn Form.clauses(self) -> Text {
       sign = if number.is_signed { "S" } else { "" }
       whole = if number.whole > 0 { "9({number.whole})" } else { "" }
       places = if number.places > 0 { "V{"9".repeat(number.places)}" } else { "" }
-      "PIC {sign}{whole}{places}{number.storage.clause}"
+      is_sign_clause = number.storage.clause.contains("SIGN")
+      clause = if is_sign_clause and not number.is_signed { "" } else { number.storage.clause }
+      "PIC {sign}{whole}{places}{clause}"
     }
   }
 }
