@@ -103,6 +103,14 @@ test "Contents has a problem that a record was found by just once" {
   expect contents_after("/CLAIM-COUNT INVALID AND CLAIM-COUNT = 7\r") == "CLAIM-COUNT ✗ bad count"
 }
 
+test "an invalid record has its ✗, even if what it was found by fills its line" {
+  operator = after("/STREET HAS 'HARBOR' AND YEAR-BUILT > 1940\r")
+  marked = operator.lines.filter(line => line.contains("✗"))
+  expect operator.listed().size == 10 and marked.size == 2
+  expect marked[0].starts_with(`14 1664 HOME-COVER "PL100014" STREET "98 HARBOR ROAD"`)
+  expect marked[1].starts_with("23 ")
+}
+
 test "a valid record opens at the field that passed the first test, however it's reached" {
   operator = after("/PAID < 0 AND PREMIUM > 0\r{each("\r", "]\r[", "]g2\r")}")
   expect operator.selection == "PAID 105 5 S9(7)V99 COMP-3 -153.10"

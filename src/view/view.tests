@@ -109,6 +109,13 @@ test "three keys lead to the offending byte" {
   expect selection_after("f\r\r").ends_with("4F|")
 }
 
+test "a narrow screen shows the offending byte and both of its offsets" {
+  screen = frame_after("g18\r", sample.policies(), 50).text()
+  for text in [">40", "Byte 0x40", "record offset 109,", "file offset 2285 "] {
+    expect screen.contains(text)
+  }
+}
+
 test "an unknown type leads to the type field's byte" {
   screen = screen_after("f]\r{each("", "\r")}")
   expect screen.contains("Byte 0xD4 at record offset 8, file offset 1032")
