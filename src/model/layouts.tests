@@ -21,17 +21,17 @@ pub const number_codes: List<Int> = [0, 1, 2, 3]
 
 const max_depth = 5
 
-pub fn any_layout(edit rng: Rng) -> Entry {
-  var maker = Maker { rng: random.new(rng.next()) }
+pub fn any_layout(edit rng: Rng, name_prefix: Str = "N") -> Entry {
+  var maker = Maker { rng: random.new(rng.next()), name_prefix }
   if rng.chance(0.15) { maker.overlays([], 1) } else { maker.group([], [], 1, may_vary: true) }
 }
 
 // Each method takes the keys that are in reach, wherever they come in the record.
-data Maker { rng: Rng, names: Size = 0 }
+data Maker { rng: Rng, name_prefix: Text, names: Size = 0 }
 
 fn Maker.named(edit self, take body: Body) -> Entry {
   @names += 1
-  Entry { name: "N{@names}", body }
+  Entry { name: "{@name_prefix}{@names}", body }
 }
 
 fn Maker.key(edit self) -> Entry {

@@ -18,13 +18,15 @@ const ebcdic = charset.cp037()
 // The raw bytes of any row then fit on a wide screen.
 const max_length = 60
 
+const long_prefix = "POLICY-COVERAGE-PREMIUM-GROSS-"
+
 type Browser { file: Dataset, records: List<Sample>, app: App, session: ui.Session }
 
 // The file has three records, and half the time the last is short.
-fn Browser.new(seed: u64) -> Browser {
+fn Browser.new(seed: u64, name_prefix: Str = "N") -> Browser {
   var rng = random.new(seed)
-  var layout = layouts.any_layout(edit rng)
-  while layout.size() > max_length { layout = layouts.any_layout(edit rng) }
+  var layout = layouts.any_layout(edit rng, name_prefix)
+  while layout.size() > max_length { layout = layouts.any_layout(edit rng, name_prefix) }
 
   var records = List<Sample>()
   for _ in 0..3 { records.push(samples.any_sample(edit rng, layout, 0.1)) }
@@ -91,8 +93,8 @@ test "each row shows its offset and size, and its value or its raw bytes" (seed:
 }
 
 // The line of the dump that has this byte of a record, up to the byte.
-fn dump_up_to(record: Sample, start: Size, offset: Size) -> Text {
-  first = offset - offset % 16
+fn dump_up_to(record: Sample, start: Size, offset: Size, line_bytes: Size = 16) -> Text {
+  first = offset - offset % line_bytes
   var text = (start + first).hex(8).upper_ascii()
   for at in first..=offset {
     is_blamed = record.lines.any(line => line.blame?.offset == at)
@@ -124,6 +126,51 @@ test "n goes to each problem in turn, and shows its byte and its offsets" (seed:
   }
 
   expect browser.press("n").has("There's no later problem.")
+}
+
+// From here up, the screen never cuts off the damage.
+type Width = Size where 50 <= it <= 130
+
+test "at any width, just the invalid records' lines have a ✗, whatever they were found by" (
+  seed: u64,
+  width: Width,
+) {
+  var browser = Browser.new(seed, name_prefix: each("N", long_prefix)), rng = random.new(seed +% 1)
+  browser.session = ui.Session.new((width, 24))
+  records = copy browser.records
+  keys = searches.any_search(edit rng, records).map(wanted => "/{wanted.text()}\r\x1b") else ""
+  for screen in [browser.press(""), browser.press(keys)] {
+    heading =
+      screen.find_where(line => line.starts_with("Record Offset")) else panic("it has no list")
+    lines = listed(screen[heading..])
+    expect not lines.is_empty()
+    for line in lines {
+      number = line.cut(' ').0.to_int() else panic("it was listed")
+      expect line.contains("✗") == is_invalid(records[number - 1])
+    }
+  }
+}
+
+test "at any width, each problem shows its marked byte and both offsets whole" (
+  seed: u64,
+  width: Width,
+) {
+  var browser = Browser.new(seed, name_prefix: each("N", long_prefix))
+  browser.session = ui.Session.new((width, 24))
+  records = copy browser.records
+  var keys = if is_invalid(records[0]) { "\r" } else { "\rn" }
+  for index, record in records {
+    start = browser.start(index)
+    for blame in record.lines.filter_map(line => line.blame) {
+      screen = browser.press(replace(edit keys, "n"))
+      offset = blame.offset
+      expect screen.any(line => line.contains("at record offset {offset},"))
+      expect screen.any(line => line.contains("file offset {start + offset} (0x"))
+      expect [8, 16].any(
+        count => screen.any(line => line.starts_with(dump_up_to(record, start, offset, count)))
+      )
+    }
+  }
 }
 
 test "looking at a problem's byte doesn't change where n and p go next" (seed: u64) {
