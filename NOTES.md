@@ -26,6 +26,7 @@
 - A text byte is invalid if the table has no printable character for it. A text field that's all 0x00 or all 0xFF is valid, and is shown as LOW-VALUES or HIGH-VALUES. A packed or zoned field of those, or of spaces, is invalid, except that a zoned field of just spaces is 0 if it's BLANK WHEN ZERO.
 - The signs A, C, E and F are plus, and B and D are minus. A minus in an unsigned packed field is invalid, and so is anything but a digit in an unsigned zoned field.
 - A signed amount always shows + or -, even for a stored minus zero. An unsigned one shows neither.
+- From 50 columns up, an invalid record's line always has a ✗, and an open problem shows its offending byte and both offsets whole, given 12 rows besides a search's. What a record was found by is cut to leave room for its ✗. Below 77 columns, a line of bytes has 8 and not 16.
 - An amount that the screen has no room for ends in an ellipsis.
 - A packed field with an even number of digits is invalid unless its first half-byte is 0.
 - Zoned digits are read through the character table. A sign that shares a digit's byte is read from its high half, as in EBCDIC, so a `12L` that was converted to ASCII is flagged.

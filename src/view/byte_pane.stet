@@ -7,25 +7,39 @@ import ../dataset { Dataset }
 import ../outline { Row, Span }
 import ./look
 
-const line_bytes = 16
-const page_bytes = 16 * line_bytes
+const border_width = 2
+const page_lines = 16
+
+// A line of 16 bytes takes this many columns, so a narrower pane has 8.
+const full_line_width = 75
 
 // What the dump shows. `start` is the record's offset in the file, and `length` its proper size.
 data Dump {
   record: [u8],
   start: Size,
   length: Size,
+  line_bytes: Size,
   selection: Span,
   offenders: List<Size>,
   byte: Size?,
 }
 
-pub fn show(edit place: Cursor, file: Dataset, index: Size, rows: [Row], max_lines: Size) {
+pub fn show(
+  edit place: Cursor,
+  file: Dataset,
+  index: Size,
+  rows: [Row],
+  width: Size,
+  max_lines: Size,
+) {
+  room = width - border_width
+  line_bytes = if room >= full_line_width { 16 } else { 8 }
   row = rows[place.row]
   dump = Dump {
     record: file.records.get(index),
     start: file.records.start(index),
     length: file.records.length,
+    line_bytes,
     selection: row.span,
     offenders: rows.filter_map(each => each.problem?.offset()),
     byte: place.byte,
@@ -47,7 +61,7 @@ pub fn show(edit place: Cursor, file: Dataset, index: Size, rows: [Row], max_lin
       ui.styled_text(dump.line(line * line_bytes, file.chars), wraps: false)
     }
 
-    ui.label(dump.whereabouts(offset), style: look.strong)
+    for line in dump.whereabouts(offset, room) { ui.label(line, style: look.strong) }
 
     // An unknown type or a bad count is a problem of the row that the byte controls.
     blamed = rows.first_where(each => each.problem?.offset() == offset)
@@ -62,6 +76,7 @@ pub fn show(edit place: Cursor, file: Dataset, index: Size, rows: [Row], max_lin
 
 fn move_keys(edit place: Cursor, rows: [Row], offset: Size, dump: Dump) {
   last = min(dump.length - 1, dump.record.size)  // The first missing byte can be pointed at.
+  (line_bytes, page_bytes) = (dump.line_bytes, page_lines * dump.line_bytes)
   targets: List<(tui.Key, Int)> = [
     (:left, offset - 1),
     (:right, offset + 1),
@@ -85,23 +100,29 @@ fn explanation(problem: outline.Problem, offset: Size) -> Text {
   "✗ {problem.field}: {reason.title} at record offset {problem.offset()}"
 }
 
-fn Dump.whereabouts(self, offset: Size) -> Text {
+// It takes two lines if one has no room for it.
+fn Dump.whereabouts(self, offset: Size, room: Int) -> List<Text> {
   what = if @record.get(offset) is some(byte) { "Byte 0x{look.hex(byte)}" } else { "No byte" }
   in_file = @start + offset
-  "{what} at record offset {offset}, file offset {in_file} (0x{look.hex(in_file)})"
+  halves: List<Text> = [
+    "{what} at record offset {offset},",
+    "file offset {in_file} (0x{look.hex(in_file)})",
+  ]
+  whole = halves.join(" ")
+  if whole.size <= room { [whole] } else { halves }
 }
 
 fn Dump.line(self, first: Size, chars: Charset) -> List<Run> {
   var digits: List<Run> = [Run { text: "{look.hex(@start + first, 8)} ", style: look.muted }]
   var glyphs = List<Run>()
-  for offset in first..min(first + line_bytes, @length) {
+  for offset in first..min(first + @line_bytes, @length) {
     style = @style_at(offset)
     digits.push(Run { text: if @offenders.has(offset) { ">" } else { " " }, style: look.damaged })
     digits.push(Run { text: @record.get(offset).map(byte => look.hex(byte)) else "--", style })
     glyphs.push(Run { text: @record.get(offset).map(byte => glyph(byte, chars)) else " ", style })
   }
 
-  digits + [Run { text: " ".repeat(3 * (line_bytes - glyphs.size) + 2) }] + glyphs
+  digits + [Run { text: " ".repeat(3 * (@line_bytes - glyphs.size) + 2) }] + glyphs
 }
 
 fn Dump.style_at(self, offset: Size) -> Style {

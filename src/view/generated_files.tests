@@ -130,6 +130,7 @@ test "n goes to each problem in turn, and shows its byte and its offsets" (seed:
 
 // From here up, the screen never cuts off the damage.
 type Width = Size where 50 <= it <= 130
+type Height = Size where 12 <= it <= 30
 
 test "at any width, just the invalid records' lines have a ✗, whatever they were found by" (
   seed: u64,
@@ -154,9 +155,10 @@ test "at any width, just the invalid records' lines have a ✗, whatever they we
 test "at any width, each problem shows its marked byte and both offsets whole" (
   seed: u64,
   width: Width,
+  height: Height,
 ) {
   var browser = Browser.new(seed, name_prefix: each("N", long_prefix))
-  browser.session = ui.Session.new((width, 24))
+  browser.session = ui.Session.new((width, height))
   records = copy browser.records
   var keys = if is_invalid(records[0]) { "\r" } else { "\rn" }
   for index, record in records {

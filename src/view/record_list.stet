@@ -7,13 +7,22 @@ import ../search/criterion { Criterion }
 import ../search/evidence { Evidence }
 import ./look
 
-const columns = [
-  ui.TableColumn { title: "Record", width: :fit, align: :right },
-  ui.TableColumn { title: "Offset", width: :fit, align: :right },
-  ui.TableColumn { title: "Overlay", width: :at_most(20) },
-  ui.TableColumn { title: "First field", width: :at_most(20) },
-  ui.TableColumn { title: "Contents" },
-]
+// The list's scroll bar, the gaps between its columns, and the least that's left for Contents.
+const reserved_width = 1 + 4 + "Contents".size
+
+// On a narrow screen, the overlay and the first field are cut so that Contents has room for a ✗.
+fn columns_for(file: Dataset, width: Size) -> List<ui.TableColumn> {
+  numbers = max("{file.records.count()}".size, "Record".size)
+    + max("{file.records.bytes.size}".size, "Offset".size)
+  most = ((width - reserved_width - numbers) / 2).clamp(0, 20)
+  [
+    ui.TableColumn { title: "Record", width: :fit, align: :right },
+    ui.TableColumn { title: "Offset", width: :fit, align: :right },
+    ui.TableColumn { title: "Overlay", width: :at_most(most) },
+    ui.TableColumn { title: "First field", width: :at_most(most) },
+    ui.TableColumn { title: "Contents" },
+  ]
+}
 
 // More fields than this wouldn't fit on a line.
 const previewed_fields = 40
@@ -31,7 +40,8 @@ data Summary { cells: [Text; 5], is_invalid: Bool }
 pub fn show(edit app: App, file: Dataset) {
   count = app.list_size(file)
   kind = title(app.is_filtered, app.search is not none)
-  ui.panel("{kind}: {app.position(file) + 1} of {count}", () => {
+  ui.panel("{kind}: {app.position(file) + 1} of {count}", () => ui.with_size((width, _) => {
+    columns = columns_for(file, width)
     var summaries = Map<Size, Summary>()  // This saves reading a record again for each column.
     selected = ui.table_list("records", columns, count, app.position(file), (position, column) => {
       index = app.record_at(file, position)
@@ -39,11 +49,25 @@ pub fn show(edit app: App, file: Dataset) {
         index,
         () => summarize(file, index, app.search?.criteria[..] else []),
       )
+      if summary.is_invalid and column == columns.size - 1 {
+        return damaged_contents(summary.cells[column])
+      }
+
       style = if summary.is_invalid { look.damaged } else { look.plain }
       ui.label(summary.cells[column], style: style, align: columns[column].align)
     })
 
     app.select(file, selected)
+  }))
+}
+
+// What a record was found by comes first, but it's cut before the ✗ is.
+fn damaged_contents(text: Str) {
+  (before, some(after)) = text.cut_text("✗") else panic("an invalid record's problem is listed")
+  ui.row(() => {
+    ui.label(before, style: look.damaged)
+    ui.label("✗", style: look.damaged, width: :fixed(1))
+    ui.label(after, style: look.damaged, width: :fill)
   })
 }
 

@@ -28,7 +28,7 @@ pub fn show(edit app: App, file: Dataset, title: Str, inputs: Inputs) {
       rows = file.rows(index)
       ui.with_size((width, height) => {
         field_list.show(edit place, file, index, rows, width)
-        byte_pane.show(edit place, file, index, rows, max_lines: max(height / 5, 1))
+        byte_pane.show(edit place, file, index, rows, width, max_lines: max(height / 5, 1))
       })
     } else {
       record_list.show(edit app, file)

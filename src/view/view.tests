@@ -169,6 +169,12 @@ test "the keys reach each end of a record's bytes, and stop there" {
     .contains("record offset {offset}, file offset {600 + offset} ")
 }
 
+test "on a narrow screen, Up and Down still move by a line of bytes" {
+  (width, step) = each((50, 8), (76, 8), (77, 16))
+  screen = frame_after("o16\r{down}{down}{up}", sample.policies(), width).text()
+  expect screen.contains("record offset {16 + step},") and screen.contains("│{(16 + step).hex(8)} ")
+}
+
 test "a long damaged field's bytes are marked as cut, and the rest can be reached" {
   file = file_of("01 A PIC X(65).", concat([[0xc1; 64], [0x05]]))
   screen = frame_after("\r", file, 300).text()
