@@ -3,8 +3,6 @@
 ## Open questions
 - **Is a card refused for an early tab even if its text begins after the sixth character,** as with seven tabs? It is, since that text's column can't be told either. The ticket could also mean just text that's itself within the first six characters.
 - **Should a whole clause that can't apply to its field be refused,** such as SIGN on a signed COMP-3, or BLANK WHEN ZERO on text? It's accepted, since it changes no size or value, and the ticket's refusals don't include it. So a field that's named TRAILING or JUST can still be FILLER.
-- **May a report replace the layout, the data or the character table?** The ticket replaces any file that has the name, but rule 6 says that my files are never changed. The rule is kept for those three, so their names are refused. Any other file is replaced.
-- **Does a field that's both an unknown type and a bad count get one line in a report, or two?** It gets two, since the screen shows two different problems and none may be left out. The alternative is to keep only the first.
 
 ## Rules that always hold
 1. A record is read through the overlay that its type field selects. If the type is unknown, I'm told so, and no overlay is tried.

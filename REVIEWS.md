@@ -1,4 +1,5 @@
 # Reviews
+Bugs 1 to 4 below have since been fixed, and a field that's named by an unfinished clause is refused. The owner settled bug 5 and the other questions as they stand, and README.md gives them as limits.
 
 ## 2027-01-08: after searching and reports were added (955e51c)
 I typed into the built program on a terminal, and changed no code.
