@@ -1,6 +1,7 @@
 import codec
 import random
 import ./copybook/copybook
+import ./fixtures { bytes_of }
 import ./model/fields
 import ./model/layouts
 import ./model/samples { Blame }
@@ -10,7 +11,7 @@ const ebcdic = charset.cp037()
 // Each row's name and offset, and then its value or its problem.
 fn lines(source: Str, hex: Str) -> List<Text> {
   root = copybook.parse(source)
-  record = codec.from_hex(hex.replace(" ", "")) else panic("that isn't hex")
+  record = bytes_of(hex)
   of_record(root, record, ebcdic).map(row => {
     var line = "{" ".repeat(row.depth)}{row.label()}@{row.span.start}"
     if row.value(record, ebcdic) is some(value) { line.add(" {value.shown()}") }

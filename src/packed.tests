@@ -1,8 +1,7 @@
-import codec
+import ./fixtures { bytes_of }
 
 const money = Numeric { digits: 5, places: 2, is_signed: true }
 
-fn bytes_of(hex: Str) -> List<u8> { codec.from_hex(hex) else panic("that isn't hex") }
 fn shown(hex: Str, numeric: Numeric) -> Text { unpack(bytes_of(hex), numeric).text() }
 fn fault_in(hex: Str, numeric: Numeric) -> Fault? { first_fault(bytes_of(hex), numeric) }
 

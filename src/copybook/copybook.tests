@@ -1,6 +1,5 @@
 import random
-import ../charset
-import ../dataset { Dataset }
+import ../fixtures { file_of }
 import ../model/decks
 import ../model/fields
 import ../model/layouts
@@ -110,7 +109,7 @@ test "each kind of record may have a type field of the same name" {
        05 D PIC S999 COMP-3.
     """
 
-  file = Dataset.new([0xc8, 0xc1, 0xc1, 0xc4, 0x40, 0x40], parse(source), charset.cp037())
+  file = file_of(source, [0xc8, 0xc1, 0xc1, 0xc4, 0x40, 0x40])
   expect file.invalid == [1]
   expect file.rows(1).filter_map(row => row.problem) is [problem]
     and problem.field == "D"
@@ -208,8 +207,7 @@ const past_the_code = "2: this line runs past column 72, where a card's code end
 test "a card that begins with tabs is refused, but free format may have them" {
   source = sample.layout_source.utf8_lossy().replace("9(4) COMP.", "9(4)\n→COMP VALUE ZERO.")
   expect refusal(source.replace("→", "\t\t")).starts_with("19: a tab ")
-  root = parse(source.replace("→", " ".repeat(16)))
-  expect Dataset.new(sample.bytes, root, charset.cp037()).invalid.size == 7
+  expect file_of(source.replace("→", " ".repeat(16)), sample.bytes).invalid.size == 7
   expect parse("01 R.\n\t05 A PIC 9(4)\n\t\tCOMP VALUE ZERO.\n\t05 B PIC XX.").size == 4
 }
 

@@ -1,9 +1,6 @@
-import codec
 import random
-import ../charset
-import ../copybook/copybook
+import ../fixtures { any_file, bytes_of, file_of }
 import ../model/layouts
-import ../model/samples { Sample }
 import ../model/searches
 import ../sample
 
@@ -18,11 +15,6 @@ fn found_in(file: Dataset, text: Str) -> List<Int> {
 }
 
 fn policies(text: Str) -> List<Int> { found_in(sample.policies(), text) }
-
-fn file_of(source: Str, hex: Str) -> Dataset {
-  contents = codec.from_hex(hex.replace(" ", "")) else panic("that isn't hex")
-  Dataset.new(contents, copybook.parse(source), charset.cp037())
-}
 
 test "a name may be in either case, but text may not" {
   expect policies("policy-number = 'PL100018'") == [18]
@@ -52,14 +44,15 @@ test "INVALID finds the field that's blamed, and an unknown type or a bad count 
 }
 
 test "INVALID finds a repeated field that's cut off, even if its count is bad" {
-  file = file_of("01 R. 05 K PIC 9. 05 N PIC X OCCURS 0 TO 2 DEPENDING ON K.", "F7C1C1 F7C1")
+  file =
+    file_of("01 R. 05 K PIC 9. 05 N PIC X OCCURS 0 TO 2 DEPENDING ON K.", bytes_of("F7C1C1 F7C1"))
   expect found_in(file, "N INVALID") == [2] and found_in(file, "K INVALID") == [1, 2]
 }
 
 test "a long amount is compared exactly, and LOW-VALUES isn't text" {
   file = file_of(
     "01 R. 05 N PIC S9(19)V99 COMP-3. 05 T PIC X(2).",
-    "123456789012345678901C0000 123456789012345678902C4040 000000000000000000000DC140",
+    bytes_of("123456789012345678901C0000 123456789012345678902C4040 000000000000000000000DC140"),
   )
 
   expect found_in(file, "N > 1234567890123456789.01") == [2]
@@ -71,7 +64,7 @@ test "a long amount is compared exactly, and LOW-VALUES isn't text" {
 test "a type field that only a heading shows is found there" {
   file = file_of(
     "*@WHEN K = 'A'\n01 A. 05 K PIC X. 05 V PIC X.\n*@WHEN K = 'B'\n01 B. 05 FILLER PIC X. 05 V PIC 9.",
-    "C1F1 C2F1 D4F1 05F1",
+    bytes_of("C1F1 C2F1 D4F1 05F1"),
   )
 
   expect found_in(file, "K <> 'A'") == [2, 3] and found_in(file, "K INVALID") == [3, 4]
@@ -83,22 +76,16 @@ test "a type field that only a heading shows is found there" {
 
 test "every record is judged, however the file is shared among the cores" {
   count = each(0, 1, 255, 256, 257, 511, 512, 1000)
-  file = file_of("01 N PIC 9(4) COMP.", List.filled_by(count, at => (at + 1).hex(4)).join(""))
+  contents = bytes_of(List.filled_by(count, at => (at + 1).hex(4)).join(""))
+  file = file_of("01 N PIC 9(4) COMP.", contents)
   expect found_in(file, "N > 0") == List.filled_by(count, at => at + 1)
   expect found_in(file, "N >= {count}") == if count == 0 { [] } else { [count] }
 }
 
 test "a search finds just the records whose stored values pass it" (seed: u64) {
-  var rng = random.new(seed), records = List<Sample>()
+  var rng = random.new(seed)
   layout = layouts.any_layout(edit rng)
-  for _ in 0..6 { records.push(samples.any_sample(edit rng, layout, 0.1)) }
-  if layout.size() > 1 {
-    records[5] = records[5].cut_to(rng.between(1, layout.size() - 1))
-  }
-
-  contents = records.flat_map(record => copy record.bytes)
-  file = Dataset.new(contents, copybook.parse(layout.copybook()), charset.cp037())
-
+  (file, records) = any_file(edit rng, layout, count: 6, damage: 0.1)
   for _ in 0..8 {
     wanted = searches.any_search(edit rng, records) else return
     expected = [1, 2, 3, 4, 5, 6].filter(number => wanted.finds(records[number - 1]))

@@ -3,17 +3,14 @@ import codec
 import random
 import extra/term_ui as ui
 import ../app { App }
-import ../charset
-import ../copybook/copybook
 import ../dataset { Dataset }
+import ../fixtures { any_file, file_of }
 import ../inputs { Inputs }
 import ../model/fields
 import ../model/layouts
 import ../model/samples { Line, Sample }
 import ../model/searches
 import ./view
-
-const ebcdic = charset.cp037()
 
 // The raw bytes of any row then fit on a wide screen.
 const max_length = 60
@@ -28,14 +25,8 @@ fn Browser.new(seed: u64, name_prefix: Str = "N") -> Browser {
   var layout = layouts.any_layout(edit rng, name_prefix)
   while layout.size() > max_length { layout = layouts.any_layout(edit rng, name_prefix) }
 
-  var records = List<Sample>()
-  for _ in 0..3 { records.push(samples.any_sample(edit rng, layout, 0.1)) }
-  if layout.size() > 1 and rng.chance(0.5) {
-    records[2] = records[2].cut_to(rng.between(1, layout.size() - 1))
-  }
-
-  contents = records.flat_map(record => copy record.bytes)
-  file = Dataset.new(contents, copybook.parse(layout.copybook()), ebcdic)
+  ends_short = rng.chance(0.5)
+  (file, records) = any_file(edit rng, layout, count: 3, damage: 0.1, ends_short: ends_short)
   Browser { file, records, app: App.new(), session: ui.Session.new((120, 20)) }
 }
 
@@ -263,12 +254,11 @@ test "a damaged copybook is refused, or else any bytes can be browsed through it
     at = rng.below(words.size)
     stray = fields.pick(edit rng, stray_words)
     words[at] = if rng.chance(0.5) { stray } else { "{stray} {words[at]}" }
-    root = copybook.parse(words.join(" ")) catch e {
+    file = file_of(words.join(" "), contents) catch e {
       expect 1 <= e.line <= source.lines().size + 2
       continue
     }
 
-    file = Dataset.new(contents, root, ebcdic)
     var browser = Browser { file, records: [], app: App.new(), session: ui.Session.new((80, 24)) }
     screen = browser.press("\x1b[Fn\r\r\x1b[Fp\ro0\r")
     expect contents.is_empty() or screen.any(line => line.contains("file offset 0 (0x00)"))

@@ -1,7 +1,6 @@
 // A Session runs the view with no terminal.
 import extra/tui { Frame }
-import ../charset
-import ../copybook/copybook
+import ../fixtures { file_of }
 import ../sample
 
 const up = "\x1b[A"
@@ -25,10 +24,6 @@ fn frame_after(keys: Str, file: Dataset, width: Size = 80) -> Frame {
 // The screen's words, with one space between each.
 fn screen_after(keys: Str, contents: [u8] = sample.bytes) -> Text {
   frame_after(keys, sample.with_bytes(contents)).text().words().list().join(" ")
-}
-
-fn file_of(source: Str, contents: [u8]) -> Dataset {
-  Dataset.new(contents, copybook.parse(source), charset.cp037())
 }
 
 fn selection_after(keys: Str) -> Text {
@@ -257,8 +252,8 @@ test "no keys at any size lose the place or get past the filter" (
 
 test "long names leave room for values, and the selected amount is shown in full" {
   name = "LONG-".repeat(8)
-  root = copybook.parse("05 {name}A PIC S{"9".repeat(29)}V99 COMP-3. 05 {name}B PIC 9(9)V99.")
-  file = Dataset.new(concat([[0x12; 15], [0x3d], [0xf7; 11]]), root, charset.cp037())
+  source = "05 {name}A PIC S{"9".repeat(29)}V99 COMP-3. 05 {name}B PIC 9(9)V99."
+  file = file_of(source, concat([[0x12; 15], [0x3d], [0xf7; 11]]))
   screen = frame_after("\r\r", file).text()
   expect screen.contains("777777777.77") and screen.contains("-12121212121212121212121212121.23")
 }
