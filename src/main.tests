@@ -5,6 +5,7 @@ import system { FakeDisk, FakeEnv, FakeLog, FakeStdin, FakeStdout }
 import tasks
 import unix { FakeTerminal }
 import ./sample
+import ./view/keyboard { erase, interrupt }
 
 const table_source: [u8] = embed "../tables/cp037.txt"
 
@@ -34,7 +35,7 @@ test "q quits, and the terminal is put back" {
 
 test "Ctrl-C isn't a success" {
   run_as_written()
-  Stdin.after(1s, "\x03")
+  Stdin.after(1s, interrupt)
   expect main() == 130
 }
 
@@ -87,7 +88,7 @@ test "a report can't replace the layout, the data or the character table" {
   Fs.files["policies.dat"] = [0xc1, 0x05]
   before = copy Fs.files
   Stdin.after(1s, "w{each("policy.cpy", "policies.dat", "greek.txt")}\r")
-  Stdin.after(2s, "\x03")
+  Stdin.after(2s, interrupt)
   expect main() == 130 and Fs.files == before and Stdout.out.contains("browsed")
 }
 
@@ -109,7 +110,7 @@ test "a report can't replace a file that was renamed after it was opened" {
   Fs.files["policies.dat"] = copy sample.bytes
   Fs.files["table.txt"] = copy table_source
   Stdin.after(2s, "w{each("night.bad", "layout.old", "table.old")}\r")
-  Stdin.after(3s, "\x15bad.txt\r")
+  Stdin.after(3s, "{erase}bad.txt\r")
   Stdin.after(4s, "wbad.txt\rq")
   browse_during(() => {
     io.rename("policies.dat", "night.bad")
@@ -134,7 +135,7 @@ test "a report can't replace data that was opened by a link that now leads elsew
   Fs.files["policies.dat"] = [0xc1, 0x05]
   file_details.make_symlink("policies.dat", "today.dat")
   Stdin.after(2s, "wpolicies.dat\r")
-  Stdin.after(3s, "\x03")
+  Stdin.after(3s, interrupt)
   browse_during(() => {
     io.remove("today.dat")
     file_details.make_symlink("greek.txt", "today.dat")
@@ -189,7 +190,7 @@ test "whatever happens to their names, no report changes the files that were ope
   ]
 
   // She tries every name. After a refusal the question is still open, and Ctrl-U clears it.
-  Stdin.after(2s, (names + ["bad.txt"]).map(name => "w\x15{name}\r").join("") + "q")
+  Stdin.after(2s, (names + ["bad.txt"]).map(name => "w{erase}{name}\r").join("") + "q")
   browse_during(() => {
     for move in moves.first_items(8) {
       move.make() catch _ {}

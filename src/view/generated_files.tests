@@ -1,48 +1,35 @@
 // Reads the screen for generated files, and compares it with what their writer stored.
 import codec
 import random
-import extra/term_ui as ui
-import ../app { App }
 import ../dataset { Dataset }
 import ../fixtures { any_file, file_of }
-import ../inputs { Inputs }
 import ../model/fields
 import ../model/layouts
 import ../model/samples { Line, Sample }
 import ../model/searches
-import ./view
+import ./keyboard { after, end, escape, squeezed }
 
 // The raw bytes of any row then fit on a wide screen.
 const max_length = 60
 
 const long_prefix = "POLICY-COVERAGE-PREMIUM-GROSS-"
 
-type Browser { file: Dataset, records: List<Sample>, app: App, session: ui.Session }
-
 // The file has three records, and half the time the last is short.
-fn Browser.new(seed: u64, name_prefix: Str = "N") -> Browser {
+fn any_small_file(seed: u64, name_prefix: Str = "N") -> (Dataset, List<Sample>) {
   var rng = random.new(seed)
   var layout = layouts.any_layout(edit rng, name_prefix)
   while layout.size() > max_length { layout = layouts.any_layout(edit rng, name_prefix) }
 
   ends_short = rng.chance(0.5)
-  (file, records) = any_file(edit rng, layout, count: 3, damage: 0.1, ends_short: ends_short)
-  Browser { file, records, app: App.new(), session: ui.Session.new((120, 20)) }
+  any_file(edit rng, layout, count: 3, damage: 0.1, ends_short: ends_short)
 }
 
-// Returns the screen's lines, without borders, and with one space between words.
-fn Browser.press(edit self, keys: Str) -> List<Text> {
-  @session.send_keys(keys, uses_alt: false)
-  frame = @session.render((edit provider) => with ui.View = edit provider {
-    view.show(edit @app, @file, "", Inputs.new())
-  })
-
-  frame.text().lines().map(line => squeezed(line.replace("│", " ").replace("▾", " ")))
-}
-
-fn squeezed(text: Str) -> Text { text.words().list().join(" ") }
 fn hex(bytes: [u8]) -> Text { codec.hex(bytes).upper_ascii() }
-fn Browser.start(self, index: Size) -> Size { @records[..index].sum(record => record.bytes.size) }
+
+fn start_of(records: [Sample], index: Size) -> Size {
+  records[..index].sum(each => each.bytes.size)
+}
+
 fn is_invalid(record: Sample) -> Bool { record.lines.any(line => line.blame is not none) }
 
 // The lines of the list of records, each of which begins with a number.
@@ -51,16 +38,18 @@ fn listed(screen: [Text]) -> List<Text> {
 }
 
 test "the list marks the invalid records, and the filter keeps just those" (seed: u64) {
-  var browser = Browser.new(seed)
-  all = listed(browser.press(""))
+  (file, records) = any_small_file(seed)
+  var operator = after("", file, width: 120, height: 20)
+  all = listed(operator.lines)
   expect all.size == 3
-  for index, record in browser.records {
-    expect all[index].starts_with("{index + 1} {browser.start(index)}")
+  for index, record in records {
+    expect all[index].starts_with("{index + 1} {start_of(records, index)}")
     expect all[index].contains("✗") == is_invalid(record)
   }
 
   invalid = all.filter(line => line.contains("✗"))
-  expect listed(browser.press("f")) == if invalid.is_empty() { all } else { invalid }
+  operator.press("f")
+  expect listed(operator.lines) == if invalid.is_empty() { all } else { invalid }
 }
 
 fn value_cell(line: Line) -> Text {
@@ -70,13 +59,13 @@ fn value_cell(line: Line) -> Text {
 }
 
 test "each row shows its offset and size, and its value or its raw bytes" (seed: u64) {
-  var browser = Browser.new(seed)
+  (file, records) = any_small_file(seed)
   index = Int(seed % 3)
-  browser.session = ui.Session.new((260, 20 + 2 * browser.records[index].lines.size))
-  screen = browser.press("g{index + 1}\r")
+  height = 20 + 2 * records[index].lines.size
+  screen = after("g{index + 1}\r", file, width: 260, height: height).lines
   heading = screen.find("Field Offset Size Layout Value") else panic("the record isn't open")
-  for at, line in browser.records[index].lines {
-    row = screen[heading + 1 + at]
+  for at, line in records[index].lines {
+    row = screen[heading + 1 + at].trim_prefix("▾ ")
     expect "{row} ".starts_with("{line.label} {line.start} {line.size} ")
     expect " {row}".ends_with(" {value_cell(line)}".trim_end())
     expect row.contains("✗") == (line.blame is not none)
@@ -97,17 +86,16 @@ fn dump_up_to(record: Sample, start: Size, offset: Size, line_bytes: Size = 16) 
 }
 
 test "n goes to each problem in turn, and shows its byte and its offsets" (seed: u64) {
-  var browser = Browser.new(seed)
-  records = copy browser.records
-  _ = browser.press("\r")
+  (file, records) = any_small_file(seed)
+  var operator = after("\r", file, width: 120, height: 20)
 
   // The first record opens at its first problem, if it has one.
   var keys = if is_invalid(records[0]) { "" } else { "n" }
   for index, record in records {
-    start = browser.start(index)
+    start = start_of(records, index)
     for blame in record.lines.filter_map(line => line.blame) {
-      screen = browser.press(replace(edit keys, "n"))
-      offset = blame.offset
+      operator.press(replace(edit keys, "n"))
+      (screen, offset) = (operator.lines, blame.offset)
       byte = record.bytes.get(offset).map(found => "Byte 0x{hex([found])}") else "No byte"
       in_file = "{start + offset} (0x{(start + offset).hex(2).upper_ascii()})"
       expect screen.has("{byte} at record offset {offset}, file offset {in_file}")
@@ -116,7 +104,8 @@ test "n goes to each problem in turn, and shows its byte and its offsets" (seed:
     }
   }
 
-  expect browser.press("n").has("There's no later problem.")
+  operator.press("n")
+  expect operator.lines.has("There's no later problem.")
 }
 
 // From here up, the screen never cuts off the damage.
@@ -127,11 +116,13 @@ test "at any width, just the invalid records' lines have a ✗, whatever they we
   seed: u64,
   width: Width,
 ) {
-  var browser = Browser.new(seed, name_prefix: each("N", long_prefix)), rng = random.new(seed +% 1)
-  browser.session = ui.Session.new((width, 24))
-  records = copy browser.records
-  keys = searches.any_search(edit rng, records).map(wanted => "/{wanted.text()}\r\x1b") else ""
-  for screen in [browser.press(""), browser.press(keys)] {
+  (file, records) = any_small_file(seed, name_prefix: each("N", long_prefix))
+  var operator = after("", file, width), rng = random.new(seed +% 1)
+  search =
+    searches.any_search(edit rng, records).map(wanted => "/{wanted.text()}\r{escape}") else ""
+  for keys in ["", search] {
+    operator.press(keys)
+    screen = operator.lines
     heading =
       screen.find_where(line => line.starts_with("Record Offset")) else panic("it has no list")
     lines = listed(screen[heading..])
@@ -148,15 +139,14 @@ test "at any width, each problem shows its marked byte and both offsets whole" (
   width: Width,
   height: Height,
 ) {
-  var browser = Browser.new(seed, name_prefix: each("N", long_prefix))
-  browser.session = ui.Session.new((width, height))
-  records = copy browser.records
+  (file, records) = any_small_file(seed, name_prefix: each("N", long_prefix))
+  var operator = after("", file, width, height)
   var keys = if is_invalid(records[0]) { "\r" } else { "\rn" }
   for index, record in records {
-    start = browser.start(index)
+    start = start_of(records, index)
     for blame in record.lines.filter_map(line => line.blame) {
-      screen = browser.press(replace(edit keys, "n"))
-      offset = blame.offset
+      operator.press(replace(edit keys, "n"))
+      (screen, offset) = (operator.lines, blame.offset)
       expect screen.any(line => line.contains("at record offset {offset},"))
       expect screen.any(line => line.contains("file offset {start + offset} (0x"))
       expect [8, 16].any(
@@ -167,55 +157,54 @@ test "at any width, each problem shows its marked byte and both offsets whole" (
 }
 
 test "looking at a problem's byte doesn't change where n and p go next" (seed: u64) {
-  var direct = Browser.new(seed), curious = Browser.new(seed)
-  problems = direct.records.sum(record => record.lines.count(line => line.blame is not none))
+  (file, records) = any_small_file(seed)
+  problems = records.sum(record => record.lines.count(line => line.blame is not none))
   if problems == 0 { return }
-  start = if is_invalid(direct.records[0]) { "\r" } else { "\rn" }
-  _ = direct.press(start)
-  _ = curious.press(start)
+  start = if is_invalid(records[0]) { "\r" } else { "\rn" }
+  var direct = after(start, file, width: 120, height: 20)
+  var curious = after(start, file, width: 120, height: 20)
 
   steps = min(problems, 4)
   for key in ("n".repeat(steps) + "p".repeat(steps)).chars {
-    look = if seed % 2 == 0 { "\r" } else { "\r\x1b" }
-    _ = direct.press("{key}")
-    _ = curious.press("{look}{key}")
+    look = if seed % 2 == 0 { "\r" } else { "\r{escape}" }
+    direct.press("{key}")
+    curious.press("{look}{key}")
     expect curious.app.record == direct.app.record and curious.app.notice == direct.app.notice
     if direct.app.notice.is_empty() { expect curious.app.cursor?.row == direct.app.cursor?.row }
   }
 }
 
 test "o opens any byte of the file, whatever the records before it hold" (seed: u64, place: Size) {
-  var browser = Browser.new(seed)
-  contents = browser.records.flat_map(record => copy record.bytes)
+  (file, records) = any_small_file(seed)
+  contents = records.flat_map(record => copy record.bytes)
   offset = place % contents.size
-  byte = "Byte 0x{hex([contents[offset]])} at record offset {offset % browser.start(1)}"
-  screen = browser.press("fo{offset}\r")
+  byte = "Byte 0x{hex([contents[offset]])} at record offset {offset % start_of(records, 1)}"
+  screen = after("fo{offset}\r", file, width: 120, height: 20).lines
   expect screen.any(line => line.starts_with("{byte}, file offset {offset} "))
 }
 
 test "a search lists each record found with its evidence, and opens it at the right row" (
   seed: u64,
 ) {
-  var browser = Browser.new(seed), rng = random.new(seed +% 1)
-  browser.session = ui.Session.new((260, 20))
-  records = copy browser.records
+  (file, records) = any_small_file(seed)
+  var rng = random.new(seed +% 1)
   wanted = searches.any_search(edit rng, records) else return
   found = [0, 1, 2].filter(index => wanted.finds(records[index]))
-  screen = browser.press("/{wanted.text()}\r")
+  var operator = after("/{wanted.text()}\r", file, width: 260, height: 20)
   if found.is_empty() {
-    expect screen.any(line => line.contains("No record was found.")) and browser.app.search is none
+    expect operator.sees("No record was found.") and operator.app.search is none
     return
   }
 
-  lines = listed(screen[2..])
+  lines = listed(operator.lines[2..])
   expect lines.size == found.size
   for position, index in found {
     record = records[index]
-    expect lines[position].starts_with("{index + 1} {browser.start(index)} ")
+    expect lines[position].starts_with("{index + 1} {start_of(records, index)} ")
     expect "{lines[position]} ".contains(" {squeezed(wanted.evidence(record).join(" "))} ")
-    _ = browser.press(if position == 0 { "\r" } else { "]" })
+    operator.press(if position == 0 { "\r" } else { "]" })
     row = record.lines.find_where(line => line.blame is not none) else wanted.opening_line(record)
-    expect browser.app.record == index and browser.app.cursor?.row == row
+    expect operator.app.record == index and operator.app.cursor?.row == row
   }
 }
 
@@ -259,8 +248,7 @@ test "a damaged copybook is refused, or else any bytes can be browsed through it
       continue
     }
 
-    var browser = Browser { file, records: [], app: App.new(), session: ui.Session.new((80, 24)) }
-    screen = browser.press("\x1b[Fn\r\r\x1b[Fp\ro0\r")
-    expect contents.is_empty() or screen.any(line => line.contains("file offset 0 (0x00)"))
+    operator = after("{end}n\r\r{end}p\ro0\r", file)
+    expect contents.is_empty() or operator.sees("file offset 0 (0x00)")
   }
 }

@@ -1,6 +1,5 @@
 // Searches the example's policies from the keyboard.
-import extra/term_ui as ui
-import ./keyboard { Operator, after, erase, escape }
+import ./keyboard { Operator, after, end, erase, escape, left }
 
 const homes = "/POLICY-TYPE = 'H'\r"
 
@@ -65,13 +64,12 @@ test "a search that's refused says why, changes nothing, and can be mended" {
 }
 
 test "the reason goes once the text is changed" {
-  expect after("/PAID = 1\r\x1b[D").sees("No record was found.")
+  expect after("/PAID = 1\r{left}").sees("No record was found.")
   expect not after("/PAID = 1\r2").sees("No record was found.")
 }
 
 test "a narrow screen shows the end of what's typed, and the whole reason" {
-  var operator = Operator { session: ui.Session.new((40, 12)) }
-  operator.press("/{"PAID < 0 AND ".repeat(4)}PAID = X9\r")
+  operator = after("/{"PAID < 0 AND ".repeat(4)}PAID = X9\r", width: 40, height: 12)
   expect operator.sees("PAID = X9") and operator.sees("HIGH-VALUES") and operator.sees("X9.")
 }
 
@@ -85,9 +83,7 @@ test "an empty search ends the one in force, and keeps the place" {
 
 // The selected line of the list, from its Contents on.
 fn contents_after(keys: Str) -> Text {
-  var operator = Operator { session: ui.Session.new((200, 24)) }
-  operator.press(keys)
-  operator.selection.words().list()[4..].join(" ")
+  after(keys, width: 200).selection.words().list()[4..].join(" ")
 }
 
 test "Contents begins with the first field that passed each test, once each" {
@@ -193,7 +189,7 @@ const steps: List<Text> = [
   "g4\r",
   "g14\r",
   "o200\r",
-  "\x1b[F",
+  end,
 ]
 
 test "no keys at any size get past the search or the filter" (
@@ -201,7 +197,7 @@ test "no keys at any size get past the search or the filter" (
   width: u8,
   height: u8,
 ) {
-  var operator = Operator { session: ui.Session.new((width % 100, height % 40)) }
+  var operator = after("", width: width % 100, height: height % 40)
   for choice in choices.first_items(20) {
     operator.press(steps[choice % steps.size])
     if operator.app.dialog is not none { operator.press(escape) }

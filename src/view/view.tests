@@ -1,34 +1,14 @@
-// A Session runs the view with no terminal.
-import extra/tui { Frame }
+// Browses the example's policies, and a few small files, from the keyboard.
 import ../fixtures { file_of }
 import ../sample
-
-const up = "\x1b[A"
-const down = "\x1b[B"
-const right = "\x1b[C"
-const left = "\x1b[D"
-const escape = "\x1b"
-const home = "\x1b[H"
-const end = "\x1b[F"
-const page_up = "\x1b[5~"
-const page_down = "\x1b[6~"
-
-fn frame_after(keys: Str, file: Dataset, width: Size = 80) -> Frame {
-  var app = App.new(), session = ui.Session.new((width, 24))
-  session.send_keys(keys, uses_alt: false)
-  session.render((edit provider) => with ui.View = edit provider {
-    show(edit app, file, "sample", Inputs.new())
-  })
-}
+import ./keyboard { after, down, end, escape, home, left, page_down, page_up, right, squeezed, up }
 
 // The screen's words, with one space between each.
 fn screen_after(keys: Str, contents: [u8] = sample.bytes) -> Text {
-  frame_after(keys, sample.with_bytes(contents)).text().words().list().join(" ")
+  squeezed(after(keys, sample.with_bytes(contents)).screen)
 }
 
-fn selection_after(keys: Str) -> Text {
-  ui.highlighted_text(frame_after(keys, sample.policies())).words().list().join(" ")
-}
+fn selection_after(keys: Str) -> Text { after(keys).selection }
 
 test "the list names each record's overlay, and goes on past a bad record" {
   screen = screen_after("")
@@ -105,7 +85,7 @@ test "three keys lead to the offending byte" {
 }
 
 test "a narrow screen shows the offending byte and both of its offsets" {
-  screen = frame_after("g18\r", sample.policies(), 50).text()
+  screen = after("g18\r", width: 50).screen
   for text in [">40", "Byte 0x40", "record offset 109,", "file offset 2285 "] {
     expect screen.contains(text)
   }
@@ -126,7 +106,7 @@ test "a short record leads to its first missing byte, and no further" {
 test "a record that ends in bytes that weren't read is listed as cut off, and n goes there" {
   (size, first, name, offset) = each((1084, 1032, "COVER", 60), (3940, 3923, "CLAIM", 100))
   contents = sample.bytes[..size]
-  expect frame_after(end, sample.with_bytes(contents), 100).text().contains("✗ {name}: cut off")
+  expect after(end, sample.with_bytes(contents), width: 100).screen.contains("✗ {name}: cut off")
   expect screen_after("{end}\r{each("", "\r")}", contents).contains("file offset {first} ")
   screen = screen_after("{end}\r{each("", "\r")}n", contents)
   expect screen.contains("No byte at record offset {offset}, file offset {size} ")
@@ -135,8 +115,8 @@ test "a record that ends in bytes that weren't read is listed as cut off, and n 
 
 test "a type's byte is explained as unknown, even among bytes that are cut off" {
   file = file_of("*@WHEN K = 'A'\n01 A. 05 K PIC X. 05 N PIC 99.", [0xc2, 0xf1])
-  expect frame_after("\r\r", file).text().contains("✗ K: no overlay is listed")
-  expect frame_after("\r\rn", file).text().contains("✗ (overlay): the file ends here")
+  expect after("\r\r", file).screen.contains("✗ K: no overlay is listed")
+  expect after("\r\rn", file).screen.contains("✗ (overlay): the file ends here")
 }
 
 test "the arrows move among the bytes, and the field follows" {
@@ -159,20 +139,19 @@ test "the keys reach each end of a record's bytes, and stop there" {
     (home + left + up, 0),
     (end + right + down, 599),
   )
-  expect frame_after("o900\r{keys}", file)
-    .text()
+  expect after("o900\r{keys}", file).screen
     .contains("record offset {offset}, file offset {600 + offset} ")
 }
 
 test "on a narrow screen, Up and Down still move by a line of bytes" {
   (width, step) = each((50, 8), (76, 8), (77, 16))
-  screen = frame_after("o16\r{down}{down}{up}", sample.policies(), width).text()
+  screen = after("o16\r{down}{down}{up}", width: width).screen
   expect screen.contains("record offset {16 + step},") and screen.contains("│{(16 + step).hex(8)} ")
 }
 
 test "a long damaged field's bytes are marked as cut, and the rest can be reached" {
   file = file_of("01 A PIC X(65).", concat([[0xc1; 64], [0x05]]))
-  screen = frame_after("\r", file, 300).text()
+  screen = after("\r", file, width: 300).screen
   expect screen.contains("X'{"C1".repeat(64)}…") and screen.contains("00000040 >05")
 }
 
@@ -191,7 +170,7 @@ test "n goes on from an unknown type, after a look at its byte" {
   // Here the type field comes after another problem.
   source = "05 A PIC X.\n*@WHEN K = 1\n05 B REDEFINES A PIC 9. 05 M PIC 9. 05 K PIC 9."
   file = file_of(source, [0xf1, 0x40, 0xf2])
-  expect frame_after("\r\rn", file).text().contains("Byte 0x40 at record offset 1,")
+  expect after("\r\rn", file).screen.contains("Byte 0x40 at record offset 1,")
 }
 
 test "n and p say when there are no more problems" {
@@ -201,7 +180,7 @@ test "n and p say when there are no more problems" {
 
 test "p goes back past a sound record, to one whose only row is bad" {
   file = file_of("01 A PIC 9.", [0x40, 0xf1, 0x41])
-  expect frame_after("g3\rp", file).text().contains("Byte 0x40 at record offset 0, file offset 0")
+  expect after("g3\rp", file).screen.contains("Byte 0x40 at record offset 0, file offset 0")
 }
 
 test "a question that's canceled goes nowhere" {
@@ -234,15 +213,12 @@ test "no keys at any size lose the place or get past the filter" (
   width: u8,
   height: u8,
 ) {
-  file = sample.policies()
-  var app = App.new(), session = ui.Session.new((width % 100, height % 40))
+  var operator = after("", width: width % 100, height: height % 40)
   for choice in choices.first_items(60) {
-    events = session.active_events()
-    session.send_event(events[choice % events.size])
-    _ = session.render((edit provider) => with ui.View = edit provider {
-      show(edit app, file, "", Inputs.new())
-    })
-
+    events = operator.session.active_events()
+    operator.session.send_event(events[choice % events.size])
+    operator.draw()
+    (app, file) = (operator.app, operator.file)
     expect app.record < 40 and (not app.is_filtered or file.is_invalid(app.record))
     if app.cursor is some(place) and place.byte is some(offset) {
       expect file.rows(app.record)[place.row].span.has(offset)
@@ -254,7 +230,7 @@ test "long names leave room for values, and the selected amount is shown in full
   name = "LONG-".repeat(8)
   source = "05 {name}A PIC S{"9".repeat(29)}V99 COMP-3. 05 {name}B PIC 9(9)V99."
   file = file_of(source, concat([[0x12; 15], [0x3d], [0xf7; 11]]))
-  screen = frame_after("\r\r", file).text()
+  screen = after("\r\r", file).screen
   expect screen.contains("777777777.77") and screen.contains("-12121212121212121212121212121.23")
 }
 
@@ -263,7 +239,7 @@ test "an amount that has no room ends in an ellipsis, and never looks like a sma
   file = file_of("05 A PIC S9(29)V99 COMP-3. 05 B PIC S9(29)V99 COMP-3.", field + field)
   keys = each("", "\r{down}")
   for width in 20..120 {
-    screen = frame_after(keys, file, width).text().replace("│", " ")
+    screen = after(keys, file, width).screen.replace("│", " ")
     amounts = screen.words().filter(word => word.starts_with("-7"))
     expect amounts.all(word => word == "-{"7".repeat(29)}.77" or word.ends_with("…"))
     expect width < 60 or amounts.size >= 2
@@ -272,7 +248,7 @@ test "an amount that has no room ends in an ellipsis, and never looks like a sma
 
 // The screen from the record's first field to its last, where nothing depends on its position.
 fn fields_after(keys: Str, file: Dataset) -> List<Text> {
-  lines = frame_after(keys, file).text().lines().map(line => copy line)
+  lines = after(keys, file).screen.lines().map(line => copy line)
   copy lines[2..lines.find_where(line => line.starts_with("╰")) else panic("it has no border")]
 }
 
@@ -297,13 +273,4 @@ test "a record is browsed in the same way, however far into the file it is" {
   }
 }
 
-test "q quits from the list of keys too" {
-  var app = App.new(), session = ui.Session.new((80, 24))
-  file = sample.policies()
-  session.send_keys("?q", uses_alt: false)
-  _ = session.render((edit provider) => with ui.View = edit provider {
-    show(edit app, file, "", Inputs.new())
-  })
-
-  expect session.has_quit()
-}
+test "q quits from the list of keys too" { expect after("?q").session.has_quit() }

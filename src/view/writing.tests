@@ -1,7 +1,7 @@
 // Writes reports of the example's policies from the keyboard.
 import system { FakeDisk }
 import ../sample
-import ./keyboard { Operator, after, erase, escape }
+import ./keyboard { after, down, erase, escape, left }
 
 with Fs, Disk, FileInfo, FileControl = FakeDisk.new()
 
@@ -43,8 +43,7 @@ test "a report says that the file is cut short, even in bytes that weren't read"
   ]
 
   for (size, earlier, last) in cuts {
-    var operator = Operator { file: sample.with_bytes(sample.bytes[..size]) }
-    operator.press("wbad.txt\r")
+    operator = after("wbad.txt\r", sample.with_bytes(sample.bytes[..size]))
     expect operator.sees("{earlier + 1} problems were written")
     expect holds("bad.txt", all_problems[..1 + earlier] + [last])
   }
@@ -54,19 +53,18 @@ test "problems are counted, and not records" {
   expect after("/PAID INVALID\rwq\r").sees("1 problem was written to q.")
   var contents = copy sample.bytes
   contents[3 * 128 + 40] = 0x40
-  var operator = Operator { file: sample.with_bytes(contents) }
-  operator.press("wq\r")
+  operator = after("wq\r", sample.with_bytes(contents))
   expect operator.sees("8 problems were written to q.")
 }
 
 test "the place, the filter and the search stay as they were, however the question ends" {
-  place = each("]]", "f]", "f]]]\r\x1b[D ", "f]\r\r", "/PREMIUM > 0\rf]\r\r")
+  place = each("]]", "f]", "f]]]\r{left} ", "f]\r\r", "/PREMIUM > 0\rf]\r\r")
   var operator = after(place), undisturbed = after(place)
   operator.press(each("wfn ]\r", "wfn ]{escape}", "w\r{escape}"))
   expect operator.lines[..23] == undisturbed.lines[..23]
 
   // The keys still go where they did.
-  for key in ["\x1b[B", "\x1b[D", "n"] {
+  for key in [down, left, "n"] {
     operator.press(key)
     undisturbed.press(key)
     expect operator.lines == undisturbed.lines and operator.selection == undisturbed.selection
@@ -75,8 +73,7 @@ test "the place, the filter and the search stay as they were, however the questi
 
 test "w says so if the list has no invalid record, and asks nothing" {
   (size, keys) = each((sample.bytes.size, "/PAID < 0\r"), (256, ""), (256, "\r"), (0, ""))
-  var operator = Operator { file: sample.with_bytes(sample.bytes[..size]) }
-  operator.press("{keys}w")
+  operator = after("{keys}w", sample.with_bytes(sample.bytes[..size]))
   expect operator.sees("There's no problem to write.") and operator.app.dialog is none
 }
 
