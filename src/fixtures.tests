@@ -1,4 +1,4 @@
-// Opens made-up files, for other tests.
+// Opens made-up layouts and files, for other tests.
 import codec
 import random { Rng }
 import ./charset
@@ -10,6 +10,12 @@ import ./model/samples { Sample }
 // Spaces may set the records or the fields apart.
 pub fn bytes_of(hex: Str) -> List<u8> {
   codec.from_hex(hex.replace(" ", "")) else panic("that isn't hex")
+}
+
+// The line and the message that a layout is refused with.
+pub fn refusal(source: Str) -> Text {
+  _ = copybook.parse(source) catch e { return "{e.line}: {e.message}" }
+  "accepted"
 }
 
 pub fn file_of(source: Str, contents: [u8]) -> Dataset {

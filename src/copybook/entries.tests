@@ -1,3 +1,10 @@
+import random
+import ../fixtures { refusal }
+import ../layout { Item }
+import ../model/fields
+import ../model/layouts
+import ./copybook
+
 fn entries_of(source: Str) -> List<Entry> { parse(tokens.split(source)) }
 
 test "clauses come in any order, over several lines" {
@@ -162,4 +169,59 @@ test "a SIGN clause is never ignored for want of an S" {
   picture = each("999", "9V9 COMP-3", "X", "-99")
   entry = each("05 B PIC {picture} {sign}.", "05 {sign} PIC {picture}.")
   expect entries_of("01 A.\n{entry}") fails Mistake { line: 2, .. }
+}
+
+// The layout, or none if it's refused.
+fn layout_of(source: Str) -> Item? {
+  copybook.parse(source) catch _ { return none }
+}
+
+test "words that don't affect the bytes never change what those around them mean" (seed: u64) {
+  var rng = random.new(seed)
+  var lines = layouts.any_layout(edit rng).copybook().lines().map(line => copy line)
+  at = rng.below(lines.size)
+  entry = lines[at].strip_suffix(".") else return
+
+  // They go between any two clauses, perhaps before one that has to be refused.
+  whole = entry + fields.pick(edit rng, ["", "", " COMP-X", " COMP-6", " DISPLAY-1", " SYNC"])
+  lines[at] = "{whole}."
+  expected = layout_of(lines.join("\n"))
+  skipped = each("INDEXED BY I J", "ASCENDING KEY IS K", "VALUE ZERO", "JUSTIFIED RIGHT")
+  for clause in [" OCCURS", " DEPENDING", " PIC", " COMP", " DISPLAY", " SIGN", " SYNC"] {
+    lines[at] = "{whole.replace(clause, " {skipped}{clause}")}."
+    found = layout_of(lines.join("\n"))
+    expect found == expected or (found is none and clause == " DEPENDING")
+  }
+}
+
+test "a condition or a second name changes nothing, or is refused if it has no period" (seed: u64) {
+  var rng = random.new(seed)
+  source = layouts.any_layout(edit rng).copybook()
+  extra = each(
+    "88 C VALUE 'Y'",
+    "88 C VALUES ARE 1 THRU 5, 7 THROUGH 9, 10 ZERO WHEN SET TO FALSE IS 11",
+    "88 C VALUE X'01' X'02' LOW-VALUES",
+    "66 C RENAMES A OF B THRU D",
+  )
+  lines = source.lines()
+  at = rng.between(1, lines.size)
+  if not lines[at - 1].ends_with(".") { return }
+  (above, below) = (lines[..at].join("\n"), lines[at..].join("\n"))
+  expect copybook.parse("{above}\n{extra}.\n{below}") == copybook.parse(source)
+  expect layout_of("{above}\n{extra}\n{below}") is none
+}
+
+test "an entry that no compiler accepts is refused at its line" {
+  entry = each(
+    "05 USAGE PIC S999 COMP-3.",
+    "05 SIGN PIC X.",
+    "05 BLANK PIC 99.",
+    "05 N PIC 999 SIGN LEADING SEPARATE.",
+  )
+  expect refusal("01 R.\n05 A PIC X.\n{entry}").starts_with("3: ")
+}
+
+test "an entry that begins with a whole clause is FILLER" {
+  root = copybook.parse("01 R.\n05 A PIC X.\n{each("05 USAGE COMP-3 PIC S999.", "05 PIC X.")}")
+  expect root.shape is :group([_, Item { name: "FILLER", shape: :filler, .. }])
 }

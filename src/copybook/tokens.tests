@@ -1,5 +1,10 @@
 import random
+import ../fixtures { file_of, refusal }
+import ../model/decks
 import ../model/fields { pick }
+import ../model/layouts
+import ../sample
+import ./copybook
 
 fn kinds(source: Str) -> List<Kind> { split(source).map(token => token.kind) }
 
@@ -125,4 +130,83 @@ test "a tab is a space in a card's code, and in a comment" {
 
 test "a listing's word is skipped between entries, or on a line of its own" {
   expect kinds("01 A\nSKIP2\nCOMP. EJECT\nSKIP1 05 B") == kinds("01 A COMP. 05 B")
+}
+
+// Each line gets its sequence number in columns 73 to 80.
+fn numbered(cards: [Str]) -> Text {
+  var source = ""
+  for at, card in cards {
+    source.add("{card.pad_end(72)}{(10 * at + 10).zero_pad(8)}\n")
+  }
+
+  source
+}
+
+test "a card's sequence number isn't one of its rule's types" {
+  rule = each("*@WHEN N = 1", "*@WHEN K = 'A'", "*@ALWAYS")
+  above = "05 N PIC 99. 05 K PIC X. 05 A PIC X."
+  overlay = "05 B REDEFINES A PIC 9."
+  expect copybook.parse(numbered(["       {above}", "      {rule}", "       {overlay}"]))
+    == copybook.parse("{above}\n{rule}\n{overlay}")
+}
+
+test "a layout is the same on any cards, or is refused if they could be meant another way" (
+  seed: u64,
+) {
+  var rng = random.new(seed)
+  source = layouts.any_layout(edit rng).copybook()
+  for _ in 0..5 {
+    deck = decks.any_deck(edit rng, source)
+    if deck.is_doubtful and refusal(deck.text) != "accepted" { continue }
+    expect refusal(deck.text) == "accepted"
+    expect copybook.parse(deck.text) == copybook.parse(source)
+  }
+}
+
+test "a card whose change mark begins with * isn't dropped as a comment" {
+  first = "       01 R. 05 A PIC X."
+  expect refusal("{first}\n*CHG1      05 B PIC X.").starts_with("2: this could be a comment")
+  expect refusal("{first} 05 B PIC X\n**NEW* OCCURS 3\n       .").starts_with("2: this could be")
+  expect copybook.parse("{first}\n*CHG1 *@ALWAYS\n       05 B REDEFINES A PIC 9.")
+    == copybook.parse("{first}\n      *@ALWAYS\n       05 B REDEFINES A PIC 9.")
+}
+
+test "a continuation joins a word that's split, and never two types" {
+  expect refusal("       05 K PIC 99.\n      *@WHEN K = 1 2\n      -    3 4\n       05 B PIC 9.")
+    == "3: a rule can't be continued, so write another *@WHEN"
+  expect copybook.parse(numbered(["       05 POLICY-", "      -    NUMBER PIC X."])).name
+    == "POLICY-NUMBER"
+}
+
+test "a clause that runs past column 72 isn't cut short" {
+  (clause, end) = each(("COMP-3", 74), ("COMP-3", 80), ("COMP SYNC", 77), ("COMP-2", 74))
+  card = "       05 A PIC S9(7)V99 {clause.pad_start(end - 25)}"
+  expect refusal("       01 R.\n{card}\n       VALUE ZERO.") == past_the_code
+  expect refusal("       01 R.\n{"05 A PIC ZZ9.99.".pad_start(75)}") == past_the_code
+  expect refusal("\n{"1 N2".pad_start(79)}\n**NEW* VALUE ZERO.\n       2 N1 PIC X.")
+    == past_the_code
+}
+
+const past_the_code = "2: this line runs past column 72, where a card's code ends"
+
+test "a card that begins with tabs is refused, but free format may have them" {
+  source = sample.layout_source.utf8_lossy().replace("9(4) COMP.", "9(4)\n→COMP VALUE ZERO.")
+  expect refusal(source.replace("→", "\t\t")).starts_with("19: a tab ")
+  expect file_of(source.replace("→", " ".repeat(16)), sample.bytes).invalid.size == 7
+  expect copybook.parse("01 R.\n\t05 A PIC 9(4)\n\t\tCOMP VALUE ZERO.\n\t05 B PIC XX.").size == 4
+}
+
+test "a comment ends at a lone CR" {
+  expect copybook.parse("01 R.\r05 A PIC X. *> a note\r05 B PIC X.\r").size == 2
+}
+
+test "a comma before an entry's period is part of its picture" {
+  expect copybook.parse("01 R. 05 A PIC 999,. 05 B PIC X.").size == 5
+}
+
+test "an edited field has a byte for each symbol, whatever separator follows it" (seed: u64) {
+  var rng = random.new(seed), symbols = "Z"
+  for _ in 0..rng.below(5) { symbols.push(pick(edit rng, "Z9B0/,.+-*$".bytes)) }
+  separator = each(".", ", VALUE ZERO.", "; VALUE ZERO.")
+  expect copybook.parse("01 A PIC {symbols}{separator}").size == symbols.size
 }
