@@ -22,6 +22,22 @@ pub fn file_of(source: Str, contents: [u8]) -> Dataset {
   Dataset.new(contents, copybook.parse(source), charset.cp037())
 }
 
+// One record, whose overlays are in more repeats than their type is. K(2) is an unknown type, and
+// N(1,2) has a bad digit.
+pub fn nested_repeats() -> Dataset {
+  source = """
+    01 R.
+    05 G OCCURS 2.
+    10 K PIC 9.
+    10 H OCCURS 2.
+    15 C PIC X.
+    *@WHEN K = 1
+    15 N REDEFINES C PIC 9.
+    """
+
+  file_of(source, bytes_of("F1F540 F2F6F7"))
+}
+
 // Returns a file of `count` records, and what their writer says that each should show. `damage` is
 // the chance that each field is spoiled.
 pub fn any_file(

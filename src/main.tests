@@ -58,6 +58,28 @@ test "--table supplies the characters" {
   expect main() == 0 and Stdout.out.contains(`"ΑΩ"`)
 }
 
+fn set_up_one_letter(table_text: Str) {
+  Env.arguments = ["one.cpy", "night/one.dat", "--table", "night/greek.txt"]
+  Fs.files["one.cpy"] = copy "01 N PIC X.".bytes
+  Fs.files["night/one.dat"] = [0xc1]
+  Fs.files["night/greek.txt"] = copy table_text.bytes
+}
+
+test "a table may have a byte-order mark and a Ctrl-Z, and the top line has no folders" {
+  run_as_written()
+  set_up_one_letter("\u{feff}0xC1 0x0391\r\n\x1a")
+  Stdin.after(1s, "q")
+  expect main() == 0
+  expect Stdout.out.contains(" one.dat · greek.txt")
+  expect Stdout.out.contains(" · 1 record of 1 byte · 0 invalid")
+  expect Stdout.out.contains("\"\u{391}\"")
+}
+
+test "a bad table is refused with its file and line" {
+  set_up_one_letter("0xC1 0x0391\n0xC1 0x0392")
+  expect main() == 1 and Log.lines == ["recview: night/greek.txt:2: 0xC1 is listed twice"]
+}
+
 test "a layout's Ctrl-Z may be followed by a line ending" {
   run_as_written()
   Fs.files["policy.cpy"] = copy "01 NAME PIC XX.\r\n\x1a\r\n".bytes

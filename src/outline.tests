@@ -291,3 +291,15 @@ test "a group's SIGN clause passes over its unsigned fields" {
   expect lines("01 R. 05 G SIGN LEADING SEPARATE. 10 U PIC 99. 10 S PIC S99.", "f1f2 4ef1f2")[2..]
     == ["  U@0 12", "  S@2 +12"]
 }
+
+test "a whole clause that can't apply to its field changes nothing" {
+  source = """
+    01 R.
+    05 N PIC S999 COMP-3 SIGN LEADING SEPARATE.
+    05 T PIC XX BLANK WHEN ZERO.
+    05 JUST PIC X.
+    """
+
+  expect copybook.parse(source).size == 5
+  expect lines(source, "123d 4040 05") == ["R@0", " N@0 -123", ` T@2 ""`, " FILLER@4"]
+}

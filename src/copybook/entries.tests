@@ -225,3 +225,14 @@ test "an entry that begins with a whole clause is FILLER" {
   root = copybook.parse("01 R.\n05 A PIC X.\n{each("05 USAGE COMP-3 PIC S999.", "05 PIC X.")}")
   expect root.shape is :group([_, Item { name: "FILLER", shape: :filler, .. }])
 }
+
+test "a reserved word that's out of place is refused, and says why" {
+  (entry, message) = each(
+    ("05 ZERO PIC X.", "ZERO can't be a name, or begin a clause"),
+    ("05 B PIC X RIGHT.", "RIGHT can't be a name, or begin a clause"),
+    ("05 B PIC 999 VALUE COMP-3.", "expected a value"),
+    ("05 INDEXED PIC X.", "expected a name after INDEXED"),
+    ("88 B VALUE 1 THRU.", "expected something after THRU"),
+  )
+  expect refusal("01 R.\n05 A PIC X.\n{entry}") == "3: {message}"
+}

@@ -210,3 +210,19 @@ test "an edited field has a byte for each symbol, whatever separator follows it"
   separator = each(".", ", VALUE ZERO.", "; VALUE ZERO.")
   expect copybook.parse("01 A PIC {symbols}{separator}").size == symbols.size
 }
+
+test "a card that's refused says why" {
+  (card, message) = each(
+    ("000200X    05 A PIC X.", "expected a space, *, / or - in column 7"),
+    (
+      "{"           05 A PIC X.".pad_end(80)}X",
+      "this line is longer than a card, whose code ends at column 72",
+    ),
+    ("\t\t\t\t\t\t\t05 A PIC X.", "a tab in columns 1 to 6 could be any width, so use spaces"),
+  )
+  expect refusal("       01 R.\n{card}") == "2: {message}"
+}
+
+test "a * between tabs begins a comment" {
+  expect copybook.parse("       01 R.\n\t*\t05 B PIC X.\n           05 A PIC X.").size == 1
+}

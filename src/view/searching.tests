@@ -1,4 +1,5 @@
 // Searches the example's policies from the keyboard.
+import ../fixtures { nested_repeats }
 import ./keyboard { Operator, after, end, erase, escape, left }
 
 const homes = "/POLICY-TYPE = 'H'\r"
@@ -97,6 +98,15 @@ test "Contents begins with the first field that passed each test, once each" {
 test "Contents has a problem that a record was found by just once" {
   expect contents_after("/PAID INVALID\r") == "PAID(2) ✗ bad sign"
   expect contents_after("/CLAIM-COUNT INVALID AND CLAIM-COUNT = 7\r") == "CLAIM-COUNT ✗ bad count"
+}
+
+test "Contents gives each field that a record was found by its own occurrences" {
+  var operator = after("", nested_repeats(), width: 120, height: 30)
+  expect operator.selection == "1 0 N 1 ✗ N: bad digit ✗ K: unknown type"
+  expect operator.screen.contains("✗ N: bad digit  ✗ K: unknown type")
+  operator.press("/K INVALID AND N INVALID AND N = 5 AND K = 2\r")
+  expect operator.selection == "1 0 N 1 K(2) ✗ unknown type N(1,2) ✗ bad digit N(1,1) 5"
+  expect operator.screen.contains("K(2) ✗ unknown type  N(1,2) ✗ bad digit  N(1,1) 5")
 }
 
 test "an invalid record has its ✗, even if what it was found by fills its line" {

@@ -1,5 +1,5 @@
 // Browses the example's policies, and a few small files, from the keyboard.
-import ../fixtures { file_of }
+import ../fixtures { file_of, nested_repeats }
 import ../sample
 import ./keyboard { after, down, end, escape, home, left, page_down, page_up, right, squeezed, up }
 
@@ -119,6 +119,26 @@ test "a type's byte is explained as unknown, even among bytes that are cut off" 
   expect after("\r\rn", file).screen.contains("✗ (overlay): the file ends here")
 }
 
+test "a byte is explained by the problem that's blamed on it, or else by its row's" {
+  var operator = after("o3\r", nested_repeats(), width: 120, height: 30)
+  expect operator.sees("R › G › G(2) › K ")
+  expect operator.lines.has("✗ K: no overlay is listed for this type, so none was read")
+  operator.press(right)
+  expect operator.sees("R › G › G(2) › H › H(1) › C ")
+  expect operator.lines.has("✗ K: unknown type at record offset 3")
+}
+
+test "a heading that's cut off can be folded, and n unfolds it" {
+  var operator = after("g9\r ", sample.with_bytes(sample.bytes[..1084]))
+  expect operator.selection == "▸ COVER 53 30 by POLICY-TYPE ✗ inside"
+  expect operator.sees("Byte 0xD4 at record offset 8, file offset 1032 ")
+  operator.press("n")
+  expect operator.sees("▾ COVER ") and operator.selection.starts_with("COVER 53 30 ✗ cut off ")
+  expect operator.sees("file offset 1084 ")
+  operator.press("/COVER INVALID\r")
+  expect operator.sees("COVER is a group, so name one of its fields.")
+}
+
 test "the arrows move among the bytes, and the field follows" {
   expect screen_after("f\r\r{left}").contains("Byte 0x00 at record offset 34")
   expect screen_after("f\r\r{left}").contains("✗ PREMIUM: bad digit at record offset 35")
@@ -186,6 +206,12 @@ test "p goes back past a sound record, to one whose only row is bad" {
 test "a question that's canceled goes nowhere" {
   expect screen_after("{each("g", "o")}9{escape}").contains("All records: 1 of 40")
 }
+
+test "a question that's left blank closes, with no message" {
+  expect after(each("g\r", "o  \r")).screen == after("").screen
+}
+
+test "g takes a number in hex" { expect after("g0x12\r").sees("Record 18 of 40") }
 
 test "g opens a record, and turns off a filter that would hide it" {
   expect screen_after("fg9\r{escape}").contains("Invalid records: 2 of 7")

@@ -1,5 +1,6 @@
 // Writes reports of the example's policies from the keyboard.
 import system { FakeDisk }
+import ../fixtures { nested_repeats }
 import ../sample
 import ./keyboard { after, down, erase, escape, left }
 
@@ -47,6 +48,15 @@ test "a report says that the file is cut short, even in bytes that weren't read"
     expect operator.sees("{earlier + 1} problems were written")
     expect holds("bad.txt", all_problems[..1 + earlier] + [last])
   }
+}
+
+test "a report gives each field its own occurrences" {
+  _ = after("wbad.txt\r", nested_repeats(), width: 120, height: 30)
+  expect holds("bad.txt", [
+    all_problems[0],
+    "1|N(1,2)|bad digit|2|2|X'40'",
+    "1|K(2)|unknown type|3|3|X'F2'",
+  ])
 }
 
 test "problems are counted, and not records" {
