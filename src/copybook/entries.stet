@@ -3,6 +3,7 @@ import ../layout { Code }
 import ../mistake { Mistake }
 import ../records { Length }
 import ../zoned { SignPlace }
+import ./keywords { clause_of }
 import ./pictures { Usage }
 import ./tokens { Kind, Token }
 
@@ -31,49 +32,6 @@ pub data Entry {
 
 pub fn Entry.mistake(self, predicate: Str) -> Mistake {
   Mistake { line: @line, message: "{@name} {predicate}" }
-}
-
-type Clause =
-  | picture
-  | before_usage
-  | usage(Usage)
-  | before_sign
-  | sign
-  | blank
-  | occurs
-  | depending
-  | redefines
-  | values
-  | names
-  | justified
-  | zero  // These two are only words within a clause.
-  | inner
-  | unsupported
-
-// The clause that a word begins. Those that don't affect a record's bytes are skipped.
-table clause_of(word: Str) -> Clause? {
-  "PIC" or "PICTURE"                         => :picture
-  "USAGE"                                    => :before_usage
-  "DISPLAY"                                  => :usage(:display)
-  "COMP-3" or "COMPUTATIONAL-3" or "PACKED-DECIMAL" => :usage(:packed)
-  "COMP" or "COMP-4" or "COMP-5" or "BINARY" => :usage(:binary)
-  "COMPUTATIONAL" or "COMPUTATIONAL-4" or "COMPUTATIONAL-5" => :usage(:binary)
-  "SIGN"                                     => :before_sign
-  "LEADING" or "TRAILING"                    => :sign
-  "BLANK"                                    => :blank
-  "OCCURS"                                   => :occurs
-  "DEPENDING"                                => :depending
-  "REDEFINES"                                => :redefines
-  "VALUE" or "VALUES"                        => :values
-  "INDEXED" or "ASCENDING" or "DESCENDING"   => :names
-  "JUST" or "JUSTIFIED"                      => :justified
-  "ZERO" or "ZEROS" or "ZEROES"              => :zero
-  "IS" or "RIGHT" or "WHEN"                  => :inner
-  "COMP-1" or "COMP-2" or "COMPUTATIONAL-1" or "COMPUTATIONAL-2" => :unsupported
-  "COMP-6" or "COMP-N" or "COMP-X" or "DISPLAY-1" => :unsupported
-  "COMPUTATIONAL-6" or "COMPUTATIONAL-N" or "COMPUTATIONAL-X" => :unsupported
-  "SYNC" or "SYNCHRONIZED" or "INDEX" or "POINTER" or "NATIONAL" => :unsupported
-  else                                       => none
 }
 
 pub fn parse(source: [Token]) -> List<Entry> {
@@ -137,12 +95,7 @@ fn parse_code(edit words: Words) -> Code {
 fn parse_entry(edit words: Words) -> Entry? {
   level = words.number("a level number")
   if level is 66 | 88 {
-    // Without its period, it would swallow the next entry and shift all the others.
-    if holds_entry(words.kinds) { fail words.mistake("this entry doesn't end with a period") }
-    if words.kinds.last() is some(:word(last)) and needs_more(last) {
-      fail words.mistake("expected something after {last}")
-    }
-
+    check_ignored_entry(words)
     return none
   }
 
@@ -160,14 +113,23 @@ fn parse_entry(edit words: Words) -> Entry? {
   entry
 }
 
+// A level 66 or 88 isn't read, but it has to end where it seems to.
+fn check_ignored_entry(words: Words) {
+  // Without its period, it would swallow the next entry and shift all the others.
+  if holds_entry(words.kinds) { fail words.mistake("this entry doesn't end with a period") }
+  if words.kinds.last() is some(:word(last)) and keywords.needs_more(last) {
+    fail words.mistake("expected something after {last}")
+  }
+}
+
 // Whether an entry that has bytes begins among a condition's values.
 fn holds_entry(kinds: [Kind]) -> Bool {
   for at in 0..kinds.size {
     match kinds[at..] {
-      [:word("PIC" | "PICTURE" | "OCCURS" | "REDEFINES"), ..] => return true
+      [:word(word), ..] if clause_of(word) is some(:picture | :occurs | :redefines) => return true
       [_, :word(_), :literal(_), ..] => {}  // That's a prefix, as in X'00'.
       [:word(level), :word(name), ..] if level.parse_digits(10) is some(1..=49) => {
-        if has_letter(name) and not is_value_word(name) { return true }
+        if keywords.follows_level(name) { return true }
       }
       else => {}
     }
@@ -176,22 +138,16 @@ fn holds_entry(kinds: [Kind]) -> Bool {
   false
 }
 
-table is_value_word(word: Str) -> Bool {
-  "THRU" or "THROUGH" or "WHEN" or "FALSE" or "ALL" => true
-  "ZERO" or "ZEROS" or "ZEROES" or "SPACE" or "SPACES" or "QUOTE" or "QUOTES" => true
-  "LOW-VALUE" or "LOW-VALUES" or "HIGH-VALUE" or "HIGH-VALUES" => true
-  else => false
-}
-
-fn needs_more(word: Str) -> Bool {
-  word is "VALUE" | "VALUES" | "IS" | "ARE" | "THRU" | "THROUGH" | "RENAMES"
-}
-
-fn has_letter(word: Str) -> Bool { word.bytes.any(byte => byte.is_letter()) }
-
 fn parse_clause(edit words: Words, edit entry: Entry) {
   word = words.word("a clause")
-  clause = clause_of(word) else fail words.mistake("expected a clause or a period before {word}")
+  clause = clause_of(word) else {
+    if keywords.is_reserved(word) {
+      fail words.mistake("{word} can't be a name, or begin a clause")
+    }
+
+    fail words.mistake("expected a clause or a period before {word}")
+  }
+
   match clause {
     :picture if entry.picture is none => {
       words.skip("IS")
@@ -223,17 +179,16 @@ fn parse_clause(edit words: Words, edit entry: Entry) {
     :blank => {
       words.skip("WHEN")
       wanted = "WHEN ZERO after BLANK"
-      if clause_of(words.word(wanted)) is not some(:zero) {
-        fail words.mistake("expected {wanted}")
-      }
+      if not keywords.is_zero(words.word(wanted)) { fail words.mistake("expected {wanted}") }
 
       entry.is_blank_when_zero = true
     }
     :depending => fail words.mistake("DEPENDING ON belongs just after the count of an OCCURS")
     :values => {
       for optional in ["IS", "ALL", "X"] { words.skip(optional) }
-      if words.next_clause() is not none | some(:zero) { fail words.mistake("expected a value") }
-      _ = words.next("a value")
+      if words.next("a value") is :word(value) and not keywords.can_be_value(value) {
+        fail words.mistake("expected a value")
+      }
     }
     :names => {
       for optional in ["BY", "KEY", "IS"] { words.skip(optional) }
@@ -241,7 +196,6 @@ fn parse_clause(edit words: Words, edit entry: Entry) {
       while words.name() is not none {}
     }
     :justified => words.skip("RIGHT")
-    :zero | :inner => fail words.mistake("{word} can't be a name, or begin a clause")
     :unsupported => fail words.mistake("{word} isn't supported")
   }
 }
@@ -295,7 +249,7 @@ fn Words.eat(edit self, wanted: Str) -> Bool {
 
 fn Words.skip(edit self, optional: Str) { _ = @eat(optional) }
 
-fn Words.next_clause(self) -> Clause? {
+fn Words.next_clause(self) -> keywords.Clause? {
   if @kinds.get(@at) is some(:word(word)) { clause_of(word) } else { none }
 }
 
@@ -306,7 +260,7 @@ fn Words.name_after(edit self, keyword: Str) -> Text {
 // Takes the next word if it can be a name.
 fn Words.name(edit self) -> Text? {
   :word(word) = try @kinds.get(@at) else return none
-  if clause_of(word) is not none or not has_letter(word) { return none }
+  if not keywords.can_be_name(word) { return none }
   @at += 1
   word
 }
