@@ -19,7 +19,8 @@ fn area_item(area: Area, place: Place, visible: List<Reference>) -> Item {
   // The area takes the name of its first entry, unless that's one of the readings.
   base = area.nodes[0].entry
   name = if base.rules.is_empty() { base.name } else { "(overlay)" }
-  shape: Shape = if rules.always_used(area) is some(node) {
+  shape: Shape = if area.fixed_node() is some(node) {
+    rules.check_only_rule(area, node)
     :group(padded(overlay_item(node, place, visible), area.size))
   } else {
     :choice(choice_of(area, place, visible))

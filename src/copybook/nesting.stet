@@ -18,7 +18,8 @@ pub fn Area.only_node(self) -> read Node? {
   if @nodes is [node] and node.entry.rules.is_empty() { node } else { none }
 }
 
-// Returns none if a type chooses how the area is read.
+// The node that every record is read by, which is the only one or else the overlay that's marked
+// *@ALWAYS. Returns none if a type chooses how the area is read.
 pub fn Area.fixed_node(self) -> read Node? {
   @only_node() else @nodes.first_where(node => node.entry.rules.has(:always))
 }

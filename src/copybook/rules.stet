@@ -5,14 +5,11 @@ import ./entries { Condition }
 import ./nesting { Area, Node }
 import ./references
 
-// The overlay that's marked *@ALWAYS, if there is one.
-pub fn always_used(area: Area) -> read Node? {
-  node = try area.nodes.first_where(each => each.entry.rules.has(:always))
-  if area.nodes.sum(each => each.entry.rules.size) > 1 {
-    fail node.entry.mistake("is marked *@ALWAYS, so these bytes can't have another rule")
+// `always` is the area's overlay that's marked *@ALWAYS.
+pub fn check_only_rule(area: Area, always: Node) {
+  if area.nodes.sum(node => node.entry.rules.size) > 1 {
+    fail always.entry.mistake("is marked *@ALWAYS, so these bytes can't have another rule")
   }
-
-  node
 }
 
 pub fn conditions(node: Node) -> List<Condition> {
