@@ -25,7 +25,7 @@ pub fn Cursor.visible_rows(self, rows: [Row]) -> List<Size> {
   var visible = List<Size>(), at = 0
   while at < rows.size {
     visible.push(at)
-    at += 1 + (if @folded.has(at) { descendants(rows, at).size } else { 0 })
+    at += 1 + (if @folded.has(at) { outline.descendants(rows, at).size } else { 0 })
   }
 
   visible
@@ -43,13 +43,13 @@ pub fn Cursor.land_on(edit self, rows: [Row], at: Size) {
   @row = at
   @byte = none
   @came_from = none
-  for ancestor in ancestors(rows, at) { _ = @folded.swap_remove(ancestor) }
+  for ancestor in outline.ancestors(rows, at) { _ = @folded.swap_remove(ancestor) }
 }
 
 pub fn Cursor.toggle_fold(edit self, rows: [Row]) {
   if @folded.has(@row) {
     _ = @folded.swap_remove(@row)
-  } else if has_children(rows, @row) {
+  } else if outline.has_children(rows, @row) {
     @folded.add(@row)
   }
 }
@@ -62,7 +62,10 @@ pub fn Cursor.descend(edit self, rows: [Row]) {
   }
 
   if @byte is not none { return }
-  if rows[@row].problem is none and has_children(rows, @row) { return @move_to(rows, @row + 1) }
+  if rows[@row].problem is none and outline.has_children(rows, @row) {
+    return @move_to(rows, @row + 1)
+  }
+
   start = @anchor()
   @move_to_byte(rows, rows[@row].landing_offset())
   @came_from = start
@@ -82,27 +85,7 @@ pub fn Cursor.leave_bytes(edit self) -> Bool { @byte.take() is not none }
 
 // Returns false if there's nothing above it in the record.
 pub fn Cursor.ascend(edit self, rows: [Row]) -> Bool {
-  parent = ancestors(rows, @row).last() else return false
+  parent = outline.ancestors(rows, @row).last() else return false
   @land_on(rows, parent)
   true
-}
-
-pub fn has_children(rows: [Row], at: Size) -> Bool {
-  rows.get(at + 1) is some(next) and next.depth > rows[at].depth
-}
-
-pub fn descendants(rows: [Row], at: Size) -> [Row] {
-  after = rows[at + 1..]
-  after[..after.find_where(row => row.depth <= rows[at].depth) else after.size]
-}
-
-// The groups that hold a row, from the outside in.
-pub fn ancestors(rows: [Row], at: Size) -> List<Size> {
-  var path = List<Size>(), inner = at
-  while rows[..inner].find_last_where(row => row.depth < rows[inner].depth) is some(parent) {
-    path.push(parent)
-    inner = parent
-  }
-
-  path.reversed()
 }

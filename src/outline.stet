@@ -79,6 +79,26 @@ pub fn Row.type_value(self, record: [u8], chars: Charset) -> Value? {
   field.picture.value(span.bytes_in(record), chars)
 }
 
+pub fn has_children(rows: [Row], at: Size) -> Bool {
+  rows.get(at + 1) is some(next) and next.depth > rows[at].depth
+}
+
+pub fn descendants(rows: [Row], at: Size) -> [Row] {
+  after = rows[at + 1..]
+  after[..after.find_where(row => row.depth <= rows[at].depth) else after.size]
+}
+
+// The groups that hold a row, from the outside in.
+pub fn ancestors(rows: [Row], at: Size) -> List<Size> {
+  var path = List<Size>(), inner = at
+  while rows[..inner].find_last_where(row => row.depth < rows[inner].depth) is some(parent) {
+    path.push(parent)
+    inner = parent
+  }
+
+  path.reversed()
+}
+
 // What the row says, in the terms of reading.stet.
 pub spec fn Row.line(self) -> reading.Line {
   reading.Line {

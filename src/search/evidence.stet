@@ -1,6 +1,5 @@
 // The fields that a record was found by.
 import ../charset { Charset }
-import ../cursor
 import ../outline { Problem, Row }
 import ../picture { Value }
 import ./criterion { Criterion }
@@ -22,7 +21,7 @@ pub fn of_record(
   for criterion in criteria {
     at = criterion.first_row(rows, record, chars) else panic("the record passed every test")
     row = rows[at]
-    path = (cursor.ancestors(rows, at) + [at]).map(each => rows[each].occurrence)
+    path = (outline.ancestors(rows, at) + [at]).map(each => rows[each].occurrence)
     label = criterion.field + row.subscripts(path)
     next = if criterion.check is :invalid and row.problem is some(problem) {
       Evidence { label, start: problem.span.start, finding: :problem(problem) }

@@ -46,7 +46,7 @@ pub fn show(
   }
 
   offset = place.byte else row.landing_offset()
-  path = (cursor.ancestors(rows, place.row) + [place.row]).map(at => rows[at].label())
+  path = (outline.ancestors(rows, place.row) + [place.row]).map(at => rows[at].label())
   ui.panel(path.join(" › "), height: :fit, () => {
     if place.byte is not none {
       // The focus sends the arrow keys here, and not to the fields.

@@ -55,7 +55,7 @@ fn title(file: Dataset, index: Size, rows: [Row]) -> Text {
 }
 
 fn hides_problem(place: Cursor, rows: [Row], at: Size) -> Bool {
-  place.folded.has(at) and cursor.descendants(rows, at).any(row => row.problem is not none)
+  place.folded.has(at) and outline.descendants(rows, at).any(row => row.problem is not none)
 }
 
 fn cell(place: Cursor, rows: [Row], at: Size, column: Size, record: [u8], chars: Charset) -> Text {
@@ -71,7 +71,7 @@ fn cell(place: Cursor, rows: [Row], at: Size, column: Size, record: [u8], chars:
 }
 
 fn name_cell(place: Cursor, rows: [Row], at: Size) -> Text {
-  mark = if place.folded.has(at) { "▸" } else if cursor.has_children(rows, at) { "▾" } else { " " }
+  mark = if place.folded.has(at) { "▸" } else if outline.has_children(rows, at) { "▾" } else { " " }
   "{" ".repeat(rows[at].depth)}{mark} {rows[at].label()}"
 }
 
