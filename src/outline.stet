@@ -2,7 +2,7 @@
 import ./charset { Charset }
 import ./fault { Fault, Reason }
 import ./layout { Choice, Field, Item, Reference, Repeat }
-import ./picture { Value }
+import ./picture { Picture, Value }
 import ./reading { Source }
 
 // A stretch of a record. If the record is short, it may run past the end.
@@ -64,6 +64,7 @@ pub fn Row.subscripts(self, path: [Size?]) -> Text {
 // The byte to look at first.
 pub fn Row.landing_offset(self) -> Size { @problem?.offset() else @span.start }
 
+// The value of a field's own row. A heading has none, though it may show one.
 pub fn Row.value(self, record: [u8], chars: Charset) -> Value? {
   claim if @content is :field(field) {
     result == field.picture.value(Source { record, chars }.bytes_at(@span.start, @span.size), chars)
@@ -73,10 +74,22 @@ pub fn Row.value(self, record: [u8], chars: Charset) -> Value? {
   field.picture.value(@span.bytes_in(record), chars)
 }
 
-// The value of the field that chooses among this row's overlays.
-pub fn Row.type_value(self, record: [u8], chars: Charset) -> Value? {
-  :choice(field, span) = @content else return none
-  field.picture.value(span.bytes_in(record), chars)
+pub data ShownField { name: Str, picture: read Picture, span: Span }
+
+// The field whose value the row shows. For an overlay's heading that's its type field, which may
+// have no row of its own. A repeat's heading is blamed for its count, but doesn't show it.
+pub fn Row.shown_field(self) -> ShownField? {
+  from self
+
+  match @content {
+    :field(field) => ShownField { name: @name, picture: field.picture, span: @span }
+    :choice(field, span) => ShownField { name: field.name, picture: field.picture, span }
+    :repeat(_) | :unread | :group => none
+  }
+}
+
+pub fn ShownField.value(self, record: [u8], chars: Charset) -> Value? {
+  @picture.value(@span.bytes_in(record), chars)
 }
 
 pub fn has_children(rows: [Row], at: Size) -> Bool {

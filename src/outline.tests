@@ -239,7 +239,7 @@ fn mismatch(source: Str, root: Item, sample: samples.Sample) -> Text? {
     depth: row.depth,
     start: row.span.start,
     size: row.span.size,
-    shown: (row.value(sample.bytes, ebcdic) else row.type_value(sample.bytes, ebcdic))?.shown(),
+    shown: row.shown_field()?.value(sample.bytes, ebcdic)?.shown(),
     blame: row.problem.map(problem => {
       raw = problem.span.bytes_in(sample.bytes)
       Blame { field: problem.field, raw, offset: problem.offset(), reason: problem.fault.reason }

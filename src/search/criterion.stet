@@ -1,7 +1,7 @@
 // One of a search's tests, and whether a row of a record's outline passes it.
 import ../amount { Amount, Order }
 import ../charset { Charset }
-import ../outline { Row }
+import ../outline { Row, ShownField }
 import ../picture { Picture, Value }
 
 pub data Criterion { field: Text, check: Check }
@@ -93,13 +93,16 @@ pub spec fn Criterion.holds_for(self, row: Row, record: [u8], chars: Charset) ->
     (:invalid, _) => row.problem is some(problem) and problem.field == @field
     (_, :field(_)) =>
       row.name == @field and row.value(record, chars) is some(held) and @check.holds_for(held)
-    (_, :choice(key, _)) =>
-      key.name == @field and row.type_value(record, chars) is some(held) and @check.holds_for(held)
+    (_, :choice(key, span)) => {
+      type_field = ShownField { name: key.name, picture: key.picture, span }
+      key.name == @field
+        and type_field.value(record, chars) is some(held)
+        and @check.holds_for(held)
+    }
     else => false
   }
 }
 
-// An overlay's heading stands for its type field, which may have no row of its own.
 pub fn Criterion.passes(self, row: Row, record: [u8], chars: Charset) -> Bool {
   claim result == @holds_for(row, record, chars)
 
@@ -112,13 +115,8 @@ pub fn Criterion.passes(self, row: Row, record: [u8], chars: Charset) -> Bool {
     return row.problem is some(problem) and problem.field == @field
   }
 
-  value = match row.content {
-    :field(_) if row.name == @field => row.value(record, chars)
-    :choice(type_field, _) if type_field.name == @field => row.type_value(record, chars)
-    else => none
-  }
-
-  value is some(held) and @check.accepts(held)
+  shown = row.shown_field() else return false
+  shown.name == @field and shown.value(record, chars) is some(held) and @check.accepts(held)
 }
 
 // The row of the first field that passes. It's a heading only if the field's own row doesn't pass.
@@ -129,8 +127,10 @@ pub fn Criterion.first_row(self, rows: [Row], record: [u8], chars: Charset) -> S
   }
 
   first = try rows.find_where(row => @passes(row, record, chars))
-  :choice(_, span) = rows[first].content else return first
-  rows.find_where(
-    row => row.span == span and row.content is :field(_) and @passes(row, record, chars)
-  ) else first
+  shown = rows[first].shown_field() else return first
+  to_own_row = rows[first..].find_where(
+    row => row.span == shown.span and row.content is :field(_) and @passes(row, record, chars)
+  )
+
+  first + (to_own_row else 0)
 }

@@ -26,9 +26,9 @@ pub fn of_record(
     next = if criterion.check is :invalid and row.problem is some(problem) {
       Evidence { label, start: problem.span.start, finding: :problem(problem) }
     } else {
-      value = row.value(record, chars) else row.type_value(record, chars) else panic("it passed")
-      span = if row.content is :choice(_, type_span) { type_span } else { row.span }
-      Evidence { label, start: span.start, finding: :value(value) }
+      shown = row.shown_field() else panic("a row that passed shows a field")
+      value = shown.value(record, chars) else panic("a field that passed has a value")
+      Evidence { label, start: shown.span.start, finding: :value(value) }
     }
 
     if not all.any(each => each.label == label and each.start == next.start) { all.push(next) }

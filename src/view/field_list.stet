@@ -86,7 +86,7 @@ fn layout_cell(row: Row) -> Text {
 }
 
 fn value_cell(row: Row, record: [u8], chars: Charset) -> Text {
-  value = (row.value(record, chars) else row.type_value(record, chars))?.shown() else ""
+  value = row.shown_field()?.value(record, chars)?.shown() else ""
   problem = row.problem else return value
   "✗ {problem.fault.reason.title} {hex_literal(problem.span.bytes_in(record))} {value}".trim_end()
 }
