@@ -46,21 +46,6 @@ pub fn Row.label(self) -> Text {
   if @occurrence is some(number) { "{@name}({number})" } else { @name }
 }
 
-// The occurrences of the field that the row stands for, as in (2,1). `path` has the `occurrence` of
-// each row that holds this one, from the outside in, and then its own.
-pub fn Row.subscripts(self, path: [Size?]) -> Text {
-  var numbers = path.filter_map(occurrence => occurrence)
-
-  // A type field or a count may be outside some of the repeats that its heading is in.
-  match @content {
-    :choice(field, _) => numbers.truncate(field.repeats)
-    :repeat(repeat) => if repeat.counter is some(field) { numbers.truncate(field.repeats) }
-    :field(_) | :unread | :group => {}
-  }
-
-  if numbers.is_empty() { "" } else { "({numbers.map(number => "{number}").join(",")})" }
-}
-
 // The byte to look at first.
 pub fn Row.landing_offset(self) -> Size { @problem?.offset() else @span.start }
 
@@ -110,6 +95,40 @@ pub fn ancestors(rows: [Row], at: Size) -> List<Size> {
   }
 
   path.reversed()
+}
+
+// Goes down an outline, and keeps track of the occurrences that it's in. To look back for them from
+// each row would be too slow for a record with thousands of problems.
+pub type Walk {
+  rows: [Row],
+  rows_passed: Size = 0,
+  // The `occurrence` of the last row passed and of each row that holds it, from the outside in.
+  path: List<Size?> = [],
+}
+
+pub fn Walk.new(rows: [Row]) -> Walk { Walk { rows } }
+
+// Goes on to a later row, and returns the occurrences of the field that it shows or blames, as in
+// (2,1).
+pub fn Walk.subscripts_at(edit self, at: Size) -> Text {
+  require @rows_passed <= at
+
+  for row in @rows[@rows_passed..=at] {
+    @path.truncate(row.depth)
+    @path.push(row.occurrence)
+  }
+
+  @rows_passed = at + 1
+  var numbers = @path.filter_map(occurrence => occurrence)
+
+  // A type field or a count may be outside some of the repeats that its heading is in.
+  match @rows[at].content {
+    :choice(field, _) => numbers.truncate(field.repeats)
+    :repeat(repeat) => if repeat.counter is some(field) { numbers.truncate(field.repeats) }
+    :field(_) | :unread | :group => {}
+  }
+
+  if numbers.is_empty() { "" } else { "({numbers.map(number => "{number}").join(",")})" }
 }
 
 // What the row says, in the terms of reading.stet.

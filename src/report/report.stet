@@ -1,7 +1,7 @@
 // What a report of problems says.
 import codec
 import ../dataset { Dataset }
-import ../outline { Problem, Row }
+import ../outline { Problem, Row, Walk }
 
 pub const headings = "Record\tField\tProblem\tRecord offset\tFile offset\tBytes\n"
 
@@ -35,7 +35,7 @@ fn entries(rows: [Row]) -> List<Entry> {
     every before in 0..at { result[before] != entry }
   }
 
-  var found = Set<Entry>(), path = List<Size?>()
+  var found = Set<Entry>(), walk = Walk.new(rows)
   for at, row in rows {
     invariant every done in rows[..at] {
       if done.problem is some(problem) {
@@ -43,10 +43,8 @@ fn entries(rows: [Row]) -> List<Entry> {
       }
     }
 
-    path.truncate(row.depth)
-    path.push(row.occurrence)
     if row.problem is some(problem) {
-      found.put(Entry { label: problem.field + row.subscripts(path), problem })
+      found.put(Entry { label: problem.field + walk.subscripts_at(at), problem })
     }
   }
 

@@ -1,6 +1,6 @@
 // The fields that a record was found by.
 import ../charset { Charset }
-import ../outline { Problem, Row }
+import ../outline { Problem, Row, Walk }
 import ../picture { Value }
 import ./criterion { Criterion }
 
@@ -21,8 +21,8 @@ pub fn of_record(
   for criterion in criteria {
     at = criterion.first_row(rows, record, chars) else panic("the record passed every test")
     row = rows[at]
-    path = (outline.ancestors(rows, at) + [at]).map(each => rows[each].occurrence)
-    label = criterion.field + row.subscripts(path)
+    var walk = Walk.new(rows)
+    label = criterion.field + walk.subscripts_at(at)
     next = if criterion.check is :invalid and row.problem is some(problem) {
       Evidence { label, start: problem.span.start, finding: :problem(problem) }
     } else {
