@@ -2,7 +2,7 @@
 import extra/term_ui as ui
 import ../app { App }
 import ../dataset { Dataset }
-import ../outline { Row }
+import ../outline { Problem, Row }
 import ../search/criterion { Criterion }
 import ../search/evidence { Evidence }
 import ./look
@@ -24,8 +24,9 @@ fn columns_for(file: Dataset, width: Size) -> List<ui.TableColumn> {
   ]
 }
 
-// More fields than this wouldn't fit on a line.
+// More than these wouldn't fit on a line.
 const previewed_fields = 40
+const previewed_problems = 40
 
 table title(is_filtered: Bool, has_search: Bool) -> Str {
   false | false => "All records"
@@ -34,8 +35,11 @@ table title(is_filtered: Bool, has_search: Bool) -> Str {
   true  | true  => "Invalid records found"
 }
 
-// The cells of one record's line.
-data Summary { cells: [Text; 5], is_invalid: Bool }
+// One record's line. `cells` are those that come before Contents.
+data Summary { cells: [Text; 4], contents: Contents }
+
+// The text on each side of the first ✗, which only an invalid record has.
+data Contents { before_mark: Text = "", after_mark: Text? = none }
 
 pub fn show(edit app: App, file: Dataset) {
   count = app.list_size(file)
@@ -49,11 +53,8 @@ pub fn show(edit app: App, file: Dataset) {
         index,
         () => summarize(file, index, app.search?.criteria[..] else []),
       )
-      if summary.is_invalid and column == columns.size - 1 {
-        return damaged_contents(summary.cells[column])
-      }
-
-      style = if summary.is_invalid { look.damaged } else { look.plain }
+      if column == summary.cells.size { return summary.contents.show() }
+      style = if summary.contents.after_mark is none { look.plain } else { look.damaged }
       ui.label(summary.cells[column], style: style, align: columns[column].align)
     })
 
@@ -62,44 +63,64 @@ pub fn show(edit app: App, file: Dataset) {
 }
 
 // What a record was found by comes first, but it's cut before the ✗ is.
-fn damaged_contents(text: Str) {
-  (before, some(after)) = text.cut_text("✗") else panic("an invalid record's problem is listed")
+fn Contents.show(self) {
+  after = @after_mark else return ui.label(@before_mark, style: look.plain)
   ui.row(() => {
-    ui.label(before, style: look.damaged)
+    ui.label(@before_mark, style: look.damaged)
     ui.label("✗", style: look.damaged, width: :fixed(1))
     ui.label(after, style: look.damaged, width: :fill)
   })
 }
 
-// `criteria` are the tests of the search in force, if there is one.
-fn summarize(file: Dataset, index: Size, criteria: [Criterion]) -> Summary {
-  rows = file.rows(index)
-  found_by = evidence.of_record(criteria, rows, file.records.get(index), file.chars)
-  fields = rows.filter(row => row.content is :field(_))
-  var values = fields.first_items(previewed_fields).map(row => {
-    row.value(file.records.get(index), file.chars)?.shown() else "✗"
-  })
-
-  first = if values.is_empty() { "" } else { values.remove(0) }
-  var problems = rows
-    .filter_map(row => row.problem)
-    .filter(problem => not found_by.any(each => each.finding == :problem(problem)))
-    .first_items(previewed_fields)
-    .map(problem => { "✗ {problem.field}: {problem.fault.reason.title}" })
-
-  problems.dedup()  // A damaged type field or count is also blamed by what it controls.
-  is_invalid = rows.any(row => row.problem is not none)
-  usual: List<Text> = if is_invalid { problems } else { [values.join(" ")] }
-  contents = (found_by.map(evidence_text) + usual).join("  ")
-  cells = ["{index + 1}", "{file.records.start(index)}", first_overlay(rows), first, contents]
-  Summary { cells, is_invalid }
+fn Contents.add(edit self, text: Str) {
+  if edit @after_mark is some(after) { after.add(text) } else { @before_mark.add(text) }
 }
 
-fn evidence_text(found: Evidence) -> Text {
-  match found.finding {
-    :value(value) => "{found.label} {value.shown()}"
-    :problem(problem) => "{found.label} ✗ {problem.fault.reason.title}"
+fn Contents.begin_item(edit self, text: Str = "") {
+  if not @before_mark.is_empty() or @after_mark is not none { @add("  ") }
+  @add(text)
+}
+
+fn Contents.add_problem(edit self, description: Str) {
+  if @after_mark is none { @after_mark = "" } else { @add("✗") }
+  @add(" {description}")
+}
+
+// `criteria` are the tests of the search in force, if there is one.
+fn summarize(file: Dataset, index: Size, criteria: [Criterion]) -> Summary {
+  (rows, record) = (file.rows(index), file.records.get(index))
+  fields = rows.filter(row => row.content is :field(_)).first_items(previewed_fields)
+  var values = fields.map(row => row.value(record, file.chars)?.shown() else "✗")
+  first = if values.is_empty() { "" } else { values.remove(0) }
+  cells = ["{index + 1}", "{file.records.start(index)}", first_overlay(rows), first]
+  found_by = evidence.of_record(criteria, rows, record, file.chars)
+  Summary { cells, contents: contents_of(found_by, rows.filter_map(row => row.problem), values) }
+}
+
+// What the record was found by, and then its other problems, or its values if it's valid.
+fn contents_of(found_by: [Evidence], problems: [Problem], values: [Text]) -> Contents {
+  var contents = Contents {}
+  for found in found_by {
+    contents.begin_item("{found.label} ")
+    match found.finding {
+      :value(value) => contents.add(value.shown())
+      :problem(problem) => contents.add_problem(problem.fault.reason.title)
+    }
   }
+
+  var others = problems
+    .filter(problem => not found_by.any(found => found.finding == :problem(problem)))
+    .first_items(previewed_problems)
+    .map(problem => "{problem.field}: {problem.fault.reason.title}")
+
+  others.dedup()  // A damaged type field or count is also blamed by what it controls.
+  for description in others {
+    contents.begin_item()
+    contents.add_problem(description)
+  }
+
+  if problems.is_empty() { contents.begin_item(values.join(" ")) }
+  contents
 }
 
 fn first_overlay(rows: [Row]) -> Text {
