@@ -4,7 +4,7 @@ import extra/tui { Run, Style }
 import ../charset { Charset }
 import ../cursor { Cursor }
 import ../dataset { Dataset }
-import ../outline { Row, Span }
+import ../outline { Problem, Row, Span }
 import ./look
 
 const border_width = 2
@@ -14,6 +14,7 @@ const page_lines = 16
 const full_line_width = 75
 
 // What the dump shows. `start` is the record's offset in the file, and `length` its proper size.
+// `offset` is the byte that's described, and `has_focus` says whether the operator went down to it.
 data Dump {
   record: [u8],
   start: Size,
@@ -21,7 +22,8 @@ data Dump {
   line_bytes: Size,
   selection: Span,
   offenders: List<Size>,
-  byte: Size?,
+  offset: Size,
+  has_focus: Bool,
 }
 
 pub fn show(
@@ -33,48 +35,42 @@ pub fn show(
   max_lines: Size,
 ) {
   room = width - border_width
-  line_bytes = if room >= full_line_width { 16 } else { 8 }
-  row = rows[place.row]
-  dump = Dump {
-    record: file.records.get(index),
-    start: file.records.start(index),
-    length: file.records.length,
-    line_bytes,
-    selection: row.span,
-    offenders: rows.filter_map(each => each.problem?.offset()),
-    byte: place.byte,
-  }
-
-  offset = place.byte else row.landing_offset()
+  dump = Dump.new(place, file, index, rows, room)
+  selected = rows[place.row]
   path = (outline.ancestors(rows, place.row) + [place.row]).map(at => rows[at].label())
   ui.panel(path.join(" › "), height: :fit, () => {
-    if place.byte is not none {
-      // The focus sends the arrow keys here, and not to the fields.
-      ui.control("bytes", _ => move_keys(edit place, rows, offset, dump))
-      ui.autofocus("bytes")
-    }
-
-    total = dump.length.ceil_div(line_bytes)
-    count = min(total, max_lines)
-    first = (offset / line_bytes - (count - 1) / 2).clamp(0, total - count)
-    for line in first..first + count {
-      ui.styled_text(dump.line(line * line_bytes, file.chars), wraps: false)
-    }
-
-    for line in dump.whereabouts(offset, room) { ui.label(line, style: look.strong) }
-
-    // An unknown type or a bad count is a problem of the row that the byte controls.
-    blamed = rows.first_where(each => each.problem?.offset() == offset)
-    is_own = row.problem?.offset() == offset or blamed is none
-    if (if is_own { row.problem } else { blamed?.problem }) is some(problem) {
-      ui.text(explanation(problem, offset), style: look.damaged)
-    } else {
-      ui.label(row.value(dump.record, file.chars)?.shown() else "")
-    }
+    if dump.has_focus { take_keys(edit place, rows, dump) }
+    dump.show_lines(max_lines, file.chars)
+    for line in dump.whereabouts(room) { ui.label(line, style: look.strong) }
+    show_finding(dump, rows, selected, file.chars)
   })
 }
 
-fn move_keys(edit place: Cursor, rows: [Row], offset: Size, dump: Dump) {
+// `room` is how many columns there are inside the pane's border.
+fn Dump.new(place: Cursor, file: Dataset, index: Size, rows: [Row], room: Int) -> Dump {
+  from file
+
+  selected = rows[place.row]
+  Dump {
+    record: file.records.get(index),
+    start: file.records.start(index),
+    length: file.records.length,
+    line_bytes: if room >= full_line_width { 16 } else { 8 },
+    selection: selected.span,
+    offenders: rows.filter_map(row => row.problem?.offset()),
+    offset: place.byte else selected.landing_offset(),
+    has_focus: place.byte is not none,
+  }
+}
+
+fn take_keys(edit place: Cursor, rows: [Row], dump: Dump) {
+  // The focus sends the arrow keys here, and not to the fields.
+  ui.control("bytes", _ => move_keys(edit place, rows, dump))
+  ui.autofocus("bytes")
+}
+
+fn move_keys(edit place: Cursor, rows: [Row], dump: Dump) {
+  offset = dump.offset
   last = min(dump.length - 1, dump.record.size)  // The first missing byte can be pointed at.
   (line_bytes, page_bytes) = (dump.line_bytes, page_lines * dump.line_bytes)
   targets: List<(tui.Key, Int)> = [
@@ -93,23 +89,52 @@ fn move_keys(edit place: Cursor, rows: [Row], offset: Size, dump: Dump) {
   }
 }
 
+// What's wrong with the byte, or else the selected field's value.
+fn show_finding(dump: Dump, rows: [Row], selected: Row, chars: Charset) {
+  if problem_at(dump.offset, rows, selected) is some(problem) {
+    ui.text(explanation(problem, dump.offset), style: look.damaged)
+  } else {
+    ui.label(selected.value(dump.record, chars)?.shown() else "")
+  }
+}
+
+// The selected row's problem wins if it's at this byte. Next comes the first row that blames the
+// byte, as a heading does its type or its count. Last is the selected row's problem at another
+// byte.
+fn problem_at(offset: Size, rows: [Row], selected: Row) -> Problem? {
+  from rows, selected
+
+  if selected.problem?.offset() == offset { return selected.problem }
+  rows.first_where(row => row.problem?.offset() == offset)?.problem else selected.problem
+}
+
 // A reason's message says "this byte", so it's shown only at the offending one.
-fn explanation(problem: outline.Problem, offset: Size) -> Text {
+fn explanation(problem: Problem, offset: Size) -> Text {
   reason = problem.fault.reason
   if offset == problem.offset() { return "✗ {problem.field}: {reason.message}" }
   "✗ {problem.field}: {reason.title} at record offset {problem.offset()}"
 }
 
 // It takes two lines if one has no room for it.
-fn Dump.whereabouts(self, offset: Size, room: Int) -> List<Text> {
-  what = if @record.get(offset) is some(byte) { "Byte 0x{look.hex(byte)}" } else { "No byte" }
-  in_file = @start + offset
+fn Dump.whereabouts(self, room: Int) -> List<Text> {
+  what = if @record.get(@offset) is some(byte) { "Byte 0x{look.hex(byte)}" } else { "No byte" }
+  in_file = @start + @offset
   halves: List<Text> = [
-    "{what} at record offset {offset},",
+    "{what} at record offset {@offset},",
     "file offset {in_file} (0x{look.hex(in_file)})",
   ]
   whole = halves.join(" ")
   if whole.size <= room { [whole] } else { halves }
+}
+
+// As many lines as there's room for, around the one that has the byte.
+fn Dump.show_lines(self, max_lines: Size, chars: Charset) {
+  total = @length.ceil_div(@line_bytes)
+  count = min(total, max_lines)
+  first = (@offset / @line_bytes - (count - 1) / 2).clamp(0, total - count)
+  for line in first..first + count {
+    ui.styled_text(@line(line * @line_bytes, chars), wraps: false)
+  }
 }
 
 fn Dump.line(self, first: Size, chars: Charset) -> List<Run> {
@@ -134,7 +159,7 @@ fn Dump.style_at(self, offset: Size) -> Style {
     look.muted
   }
 
-  Style { ..base, underline: @selection.has(offset), reverse: @byte == offset }
+  Style { ..base, underline: @selection.has(offset), reverse: @has_focus and @offset == offset }
 }
 
 // Each byte gets one column, so a wider or an invisible character is a dot too.
