@@ -62,43 +62,49 @@ fn go_to(edit app: App, file: Dataset, target: Target, take typed: Text) {
 }
 
 fn search(edit app: App, file: Dataset, take typed: Text, take reason: Text) {
-  ui.dialog("search", "Search", width: :fixed(68), () => {
-    before = copy typed
-    is_entered = ui.text_input(
-      "tests",
-      edit typed,
-      placeholder: "FIELD = 'TEXT' AND FIELD < 0 AND FIELD INVALID",
-    )
-    if typed != before { reason.clear() }
-    var is_done = ui.is_pressed(:escape, help: "cancel")
-    if is_entered {
-      is_done = true
-      app.find(file, typed) catch e { (is_done, reason) = (false, e.message) }
-    }
-
-    if not reason.is_empty() { ui.text(reason, style: look.warning) }
-    app.dialog = if is_done { none } else { :search(typed, reason) }
+  example = "FIELD = 'TEXT' AND FIELD < 0 AND FIELD INVALID"
+  is_done = ask("Search", example, edit typed, edit reason, text => {
+    app.find(file, text) catch e { return e.message }
+    none
   })
+
+  app.dialog = if is_done { none } else { :search(typed, reason) }
 }
 
 fn report(edit app: App, file: Dataset, inputs: Inputs, take typed: Text, take reason: Text) {
-  ui.dialog("report", "Write the problems to a file", width: :fixed(68), () => {
+  example = "a name, such as bad.txt"
+  is_done = ask("Write the problems to a file", example, edit typed, edit reason, name => {
+    count = report_file.write(name, file, app.invalid(file), inputs) catch e { return e.message }
+    subject = if count == 1 { "1 problem was" } else { "{count} problems were" }
+    app.notice = "{subject} written to {name}."
+    none
+  })
+
+  app.dialog = if is_done { none } else { :report(typed, reason) }
+}
+
+// Asks for a line of text, and returns true once it's accepted or the question is canceled. At
+// Enter, `submit` acts on the text or returns why it can't. That reason stays until the text is
+// changed.
+fn ask(
+  title: Str,
+  placeholder: Str,
+  edit typed: Text,
+  edit reason: Text,
+  submit: fn(Str) -> Text?,
+) -> Bool {
+  var is_done = false
+  ui.dialog(title, title, width: :fixed(68), () => {
     before = copy typed
-    is_entered = ui.text_input("name", edit typed, placeholder: "a name, such as bad.txt")
+    is_entered = ui.text_input("answer", edit typed, placeholder: placeholder)
     if typed != before { reason.clear() }
-    var is_done = ui.is_pressed(:escape, help: "cancel")
+    is_done = ui.is_pressed(:escape, help: "cancel")
     if is_entered {
-      {
-        count = report_file.write(typed, file, app.invalid(file), inputs)
-        subject = if count == 1 { "1 problem was" } else { "{count} problems were" }
-        app.notice = "{subject} written to {typed}."
-        is_done = true
-      } catch e {
-        reason = e.message
-      }
+      if submit(typed) is some(refusal) { reason = refusal } else { is_done = true }
     }
 
     if not reason.is_empty() { ui.text(reason, style: look.warning) }
-    app.dialog = if is_done { none } else { :report(typed, reason) }
   })
+
+  is_done
 }
